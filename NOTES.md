@@ -1,0 +1,16 @@
+# Notes
+
+## Open questions about the spec
+- **Is a required predictor penalized?** SPEC.md says only that it's never screened out. A user who marks one presumably wants it in the model, so it has no penalty, and the path starts from the required predictors alone instead of from none.
+- **How do folds of unequal size count?** Each counts in proportion to its rows, in both the error and its standard error.
+
+## Rules that must always hold
+1. A predictor that's left out has a coefficient of exactly zero.
+2. A predictor that I marked as required is never screened out.
+3. Screening never costs me a predictor: every column is rechecked before a fit is accepted.
+4. The recommended penalty is the strongest whose error is within one standard error of the best.
+5. A row is never scored by a model that was fitted or scaled on that row.
+6. The entry order lists each predictor that enters once, at the first step where it's in the model.
+7. Bad input, or a fit that doesn't converge, is a failure and never a wrong answer.
+
+## Other rules
