@@ -14,3 +14,5 @@
 7. Bad input, or a fit that doesn't converge, is a failure and never a wrong answer.
 
 ## Other rules
+- A missing value (NaN) or an infinity in the table or the outcomes is refused, and never filled in.
+- A column whose values are the same, or differ only by rounding, has a coefficient of zero even if it's required. The intercept stands for it.

@@ -1,0 +1,83 @@
+// Checks the caller's table, and puts it in the form that the solver works on.
+
+import math
+import ./problem { Cell, Mismatch, Problem }
+
+// Numbers whose standard deviation is at most this share of their size differ only by rounding, as
+// 0.1 + 0.2 and 0.3 do. Scaling that difference up would make a predictor out of nothing.
+const rounding_noise = 2.0 * F64.epsilon()
+
+// Numbers that were centered on 0 and scaled to a vector of length 1, so that a dot product of two
+// is their correlation. `spread` is their standard deviation before that. Constant numbers become
+// zeros, with a spread of 1.
+pub data Standardized { values: List<F64>, mean: F64, spread: F64 }
+
+pub data Design { columns: List<Standardized>, is_required: List<Bool>, outcomes: Standardized }
+
+pub fn Design.new(rows: [List<F64>], outcomes: [F64], required: [Int]) -> Design {
+  width = checked_width(rows)
+  check_outcomes(outcomes, rows.size)
+  for column in required {
+    if not (0 <= column < width) { fail Problem.no_such_column(column) }
+  }
+
+  Design {
+    columns: List.filled_by(width, column => standardize(rows.map(row => row[column]))),
+    is_required: List.filled_by(width, column => required.has(column)),
+    outcomes: standardize(outcomes),
+  }
+}
+
+fn checked_width(rows: [List<F64>]) -> Size {
+  first = rows.first() else fail Problem.no_rows
+  for row, values in rows {
+    if values.size != first.size { fail Problem.ragged_row(row) }
+    if values.find_where(value => not value.is_finite()) is some(column) {
+      fail Problem.value_not_finite(Cell { row, column })
+    }
+  }
+
+  first.size
+}
+
+fn check_outcomes(outcomes: [F64], row_count: Size) {
+  if outcomes.size != row_count {
+    fail Problem.outcome_count(Mismatch { expected: row_count, found: outcomes.size })
+  }
+
+  if outcomes.find_where(outcome => not outcome.is_finite()) is some(row) {
+    fail Problem.outcome_not_finite(row)
+  }
+}
+
+fn standardize(numbers: [F64]) -> Standardized {
+  // Scaling by a power of two loses no digits, and keeps huge and tiny numbers' squares in range.
+  (_, exponent) = largest_magnitude(numbers).frexp()
+  var values = numbers.map(number => number.ldexp(-exponent))
+
+  // The second pass removes the first one's rounding, which matters for numbers such as timestamps.
+  rough_mean = center(edit values)
+  mean = (rough_mean + center(edit values)).ldexp(exponent)
+
+  length = math.dot(values, values).sqrt()
+  spread = length / F64(values.size).sqrt()
+  if spread <= rounding_noise {
+    return Standardized { values: List.filled(values.size, 0.0), mean, spread: 1.0 }
+  }
+
+  for edit value in values { value /= length }
+  Standardized { values, mean, spread: spread.ldexp(exponent) }
+}
+
+// Subtracts the mean, and returns it.
+fn center(edit values: [F64]) -> F64 {
+  mean = math.sum(values) / F64(values.size)
+  for edit value in values { value -= mean }
+  mean
+}
+
+pub fn largest_magnitude(numbers: [F64]) -> F64 {
+  var largest = 0.0
+  for number in numbers { largest = max(largest, number.abs()) }
+  largest
+}

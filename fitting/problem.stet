@@ -1,0 +1,25 @@
+// The ways that a call can fail. Rows and columns are counted from 0.
+
+pub data Cell { row: Int, column: Int }
+pub data Mismatch { expected: Int, found: Int }
+
+pub type Problem =
+  | no_rows
+  | ragged_row(Int)
+  | outcome_count(Mismatch)
+  | value_not_finite(Cell)
+  | outcome_not_finite(Int)
+  | no_such_column(Int)
+
+pub Problem is Shown {
+  fn text(self) -> Text {
+    match self {
+      :no_rows => "the table has no rows"
+      :ragged_row(row) => "row {row} isn't as long as row 0"
+      :outcome_count(count) => "there are {count.found} outcomes for {count.expected} rows"
+      :value_not_finite(cell) => "row {cell.row}, column {cell.column} isn't a finite number"
+      :outcome_not_finite(row) => "the outcome of row {row} isn't a finite number"
+      :no_such_column(column) => "column {column} is required, but isn't in the table"
+    }
+  }
+}
