@@ -10,6 +10,7 @@ pub type Problem =
   | value_not_finite(Cell)
   | outcome_not_finite(Int)
   | no_such_column(Int)
+  | not_converged
 
 pub Problem is Shown {
   fn text(self) -> Text {
@@ -20,6 +21,7 @@ pub Problem is Shown {
       :value_not_finite(cell) => "row {cell.row}, column {cell.column} isn't a finite number"
       :outcome_not_finite(row) => "the outcome of row {row} isn't a finite number"
       :no_such_column(column) => "column {column} is required, but isn't in the table"
+      :not_converged => "a fit didn't converge, so raise max_sweeps or tolerance"
     }
   }
 }

@@ -1,0 +1,87 @@
+// Coordinate descent for one penalty, on a chosen set of columns, in standardized units.
+
+import math
+import ./design { Design }
+import ./problem { Problem }
+
+// A coefficient b costs lasso * |b| + ridge * b^2 / 2.
+pub data Penalty { lasso: F64, ridge: F64 }
+
+pub fn Penalty.on(self, design: Design, column: Int) -> Penalty {
+  if design.is_required[column] { Penalty { lasso: 0.0, ridge: 0.0 } } else { self }
+}
+
+// How fast the cost changes with a coefficient that isn't zero.
+pub fn Penalty.slope(self, coefficient: F64) -> F64 {
+  @lasso.copysign(coefficient) + @ridge * coefficient
+}
+
+// The optimality (KKT) condition for one column. Its `pull` is its dot product with the residuals,
+// which is how fast the squared error falls as its coefficient grows. A NaN never passes.
+pub fn Penalty.is_balanced(self, coefficient: F64, pull: F64, tolerance: F64) -> Bool {
+  if coefficient == 0.0 { return pull.abs() <= @lasso + tolerance }
+  (pull - @slope(coefficient)).abs() <= tolerance
+}
+
+// The best value for one coefficient while the others stay as they are.
+fn Penalty.best_coefficient(self, coefficient: F64, pull: F64) -> F64 {
+  unpenalized = coefficient + pull
+  if unpenalized.abs() <= @lasso { return 0.0 }
+  (unpenalized - @lasso.copysign(unpenalized)) / (1.0 + @ridge)
+}
+
+// The search for one fit. It may take several descents, which share a budget of sweeps.
+pub data Search { penalty: Penalty, tolerance: F64, sweeps_left: Int }
+
+// Changes the coefficients of the `candidates` until all of them are balanced.
+pub fn Search.descend(edit self, design: Design, candidates: [Int], edit coefficients: [F64]) {
+  var residuals = residuals_of(design, coefficients)
+  while @sweeps_left > 0 {
+    @sweeps_left -= 1
+    if not @sweep(design, candidates, edit coefficients, edit residuals) { return }
+  }
+
+  fail Problem.not_converged
+}
+
+// Visits each candidate once, and returns whether any was out of balance.
+fn Search.sweep(
+  self,
+  design: Design,
+  candidates: [Int],
+  edit coefficients: [F64],
+  edit residuals: [F64],
+) -> Bool {
+  var has_moved = false
+  for column in candidates {
+    values = design.columns[column].values
+    penalty = @penalty.on(design, column)
+    pull = math.dot(values, residuals)
+
+    // Leaving a balanced column alone also keeps rounding from turning a zero into 1e-17.
+    if penalty.is_balanced(coefficients[column], pull, @tolerance) { continue }
+
+    best = penalty.best_coefficient(coefficients[column], pull)
+    subtract_multiple(edit residuals, best - coefficients[column], values)
+    coefficients[column] = best
+    has_moved = true
+  }
+
+  has_moved
+}
+
+pub fn residuals_of(design: Design, coefficients: [F64]) -> List<F64> {
+  var residuals = design.outcomes.values
+  for column, coefficient in coefficients {
+    if coefficient == 0.0 { continue }
+    subtract_multiple(edit residuals, coefficient, design.columns[column].values)
+  }
+
+  residuals
+}
+
+simd fn subtract_multiple(edit target: [F64], factor: F64, values: [F64]) {
+  require values.size == target.size
+
+  for at in 0..target.size { target[at] -= factor * values[at] }
+}
