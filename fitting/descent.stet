@@ -35,6 +35,8 @@ pub data Search { penalty: Penalty, tolerance: F64, sweeps_left: Int }
 
 // Changes the coefficients of the `candidates` until all of them are balanced.
 pub fn Search.descend(edit self, design: Design, candidates: [Int], edit coefficients: [F64]) {
+  claim moves_only(candidates, old coefficients, coefficients)
+
   var residuals = residuals_of(design, coefficients)
   while @sweeps_left > 0 {
     @sweeps_left -= 1
@@ -52,6 +54,8 @@ fn Search.sweep(
   edit coefficients: [F64],
   edit residuals: [F64],
 ) -> Bool {
+  claim moves_only(candidates, old coefficients, coefficients)
+
   var has_moved = false
   for column in candidates {
     values = design.columns[column].values
@@ -68,6 +72,13 @@ fn Search.sweep(
   }
 
   has_moved
+}
+
+// A zero stays a zero unless its column is a candidate.
+pub spec fn moves_only(candidates: [Int], before: [F64], after: [F64]) -> Bool {
+  before.size == after.size and every column in 0..before.size {
+    if before[column] == 0.0 and not candidates.has(column) { after[column] == 0.0 }
+  }
 }
 
 pub fn residuals_of(design: Design, coefficients: [F64]) -> List<F64> {

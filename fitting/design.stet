@@ -13,6 +13,7 @@ const rounding_noise = 2.0 * F64.epsilon()
 pub data Standardized { values: List<F64>, mean: F64, spread: F64 }
 
 pub data Design { columns: List<Standardized>, is_required: List<Bool>, outcomes: Standardized }
+  where is_required.size == columns.size
 
 pub fn Design.new(rows: [List<F64>], outcomes: [F64], required: [Int]) -> Design {
   width = checked_width(rows)

@@ -1,0 +1,142 @@
+// Takes one step along a path. A cheap guess skips most columns, and a recheck of every column
+// decides whether the fit stands, so neither the guess nor the descent has to be trusted.
+
+import math
+import ./descent { Penalty, Search, residuals_of }
+import ./design { Design }
+
+// What the screen did with a column, for one fit.
+pub type Screening =
+  | kept      // The descent worked on it.
+  | skipped   // It was screened out, and the recheck agreed.
+  | recalled  // It was screened out, and the recheck brought it back.
+
+// A fit in standardized units, with an item in each list for each column.
+pub data Solution {
+  penalty: Penalty,
+  coefficients: List<F64>,
+  pulls: List<F64>,
+  screening: List<Screening>,
+}
+
+// No column, whether it was screened out or not, is pulled away from the coefficient that it has.
+pub spec fn is_optimal(
+  design: Design,
+  coefficients: [F64],
+  penalty: Penalty,
+  tolerance: F64,
+) -> Bool {
+  coefficients.size == design.columns.size and every column in 0..coefficients.size {
+    penalty.on(design, column)
+      .is_balanced(coefficients[column], pulls_at(design, coefficients)[column], tolerance)
+  }
+}
+
+// The model with no predictors, from which a path sets out.
+pub fn Solution.empty(design: Design) -> Solution {
+  zeros = List.filled(design.columns.size, 0.0)
+  Solution {
+    penalty: Penalty { lasso: 1.0, ridge: 0.0 },  // No pull is ever stronger than 1.
+    coefficients: zeros,
+    pulls: pulls_at(design, zeros),
+    screening: List.filled(zeros.size, Screening.kept),
+  }
+}
+
+// Finds the fit for a penalty, starting from the one before it.
+pub fn solve(
+  design: Design,
+  previous: Solution,
+  penalty: Penalty,
+  tolerance: F64,
+  max_sweeps: Int,
+) -> Solution {
+  require previous.coefficients.size == design.columns.size
+
+  claim if succeeds { is_optimal(design, result.coefficients, penalty, tolerance) }
+  claim if succeeds {
+    skips_only_unused(design, result.coefficients, result.screening)
+  }
+
+  var search = Search { penalty, tolerance, sweeps_left: max_sweeps }
+  var coefficients = previous.coefficients, screening = screen(design, previous, penalty)
+  loop {
+    invariant skips_only_unused(design, coefficients, screening)
+    decreases search.sweeps_left
+
+    search.descend(design, candidates(screening), edit coefficients)
+
+    // These come from the coefficients alone, and not from the descent's running residuals.
+    pulls = pulls_at(design, coefficients)
+    if recheck(design, search, coefficients, pulls, edit screening) {
+      return Solution { penalty, coefficients, pulls, screening }
+    }
+  }
+}
+
+pub spec fn skips_only_unused(design: Design, coefficients: [F64], screening: [Screening]) -> Bool {
+  screening.size == coefficients.size
+    and screening.size == design.is_required.size
+    and every column in 0..screening.size {
+      if screening[column] is :skipped {
+        coefficients[column] == 0.0 and not design.is_required[column]
+      }
+    }
+}
+
+// The sequential strong rule of Tibshirani et al. (2012). It supposes that a column's pull changes
+// no faster than the penalty does, which is usually true.
+fn screen(design: Design, previous: Solution, penalty: Penalty) -> List<Screening> {
+  threshold = 2.0 * penalty.lasso - previous.penalty.lasso
+  List.filled_by(design.columns.size, column => {
+    is_in_use = design.is_required[column] or previous.coefficients[column] != 0.0
+    if is_in_use or previous.pulls[column].abs() >= threshold { Screening.kept } else { :skipped }
+  })
+}
+
+fn candidates(screening: [Screening]) -> List<Int> {
+  claim every column in result {
+    0 <= column < screening.size and screening[column] is not :skipped
+  }
+
+  var columns = List<Int>()
+  for column, verdict in screening {
+    if verdict is not :skipped { columns.push(column) }
+  }
+
+  columns
+}
+
+// Returns whether every column is balanced, and recalls the skipped ones that aren't.
+fn recheck(
+  design: Design,
+  search: Search,
+  coefficients: [F64],
+  pulls: [F64],
+  edit screening: [Screening],
+) -> Bool {
+  claim result == every column in 0..coefficients.size {
+    search.penalty.on(design, column)
+      .is_balanced(coefficients[column], pulls[column], search.tolerance)
+  }
+
+  claim every column in 0..screening.size {
+    if screening[column] is :skipped { (old screening)[column] is :skipped }
+  }
+
+  var is_accepted = true
+  for column, coefficient in coefficients {
+    penalty = search.penalty.on(design, column)
+    if penalty.is_balanced(coefficient, pulls[column], search.tolerance) { continue }
+
+    is_accepted = false
+    if screening[column] is :skipped { screening[column] = :recalled }
+  }
+
+  is_accepted
+}
+
+fn pulls_at(design: Design, coefficients: [F64]) -> List<F64> {
+  residuals = residuals_of(design, coefficients)
+  design.columns.map(column => math.dot(column.values, residuals))
+}
