@@ -16,3 +16,5 @@
 ## Other rules
 - A missing value (NaN) or an infinity in the table or the outcomes is refused, and never filled in.
 - A column whose values are the same, or differ only by rounding, has a coefficient of zero even if it's required. The intercept stands for it.
+- If no column would ever enter, as when the outcomes are constant or every column is required, the automatic path is a single fit with a penalty of 0.
+- A result that overflows or underflows a float is a failure.

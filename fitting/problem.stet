@@ -2,6 +2,7 @@
 
 pub data Cell { row: Int, column: Int }
 pub data Mismatch { expected: Int, found: Int }
+pub data BadOption { name: Text, must_be: Text }
 
 pub type Problem =
   | no_rows
@@ -10,7 +11,10 @@ pub type Problem =
   | value_not_finite(Cell)
   | outcome_not_finite(Int)
   | no_such_column(Int)
+  | bad_option(BadOption)
   | not_converged
+  | out_of_range
+  | row_width(Mismatch)
 
 pub Problem is Shown {
   fn text(self) -> Text {
@@ -21,7 +25,10 @@ pub Problem is Shown {
       :value_not_finite(cell) => "row {cell.row}, column {cell.column} isn't a finite number"
       :outcome_not_finite(row) => "the outcome of row {row} isn't a finite number"
       :no_such_column(column) => "column {column} is required, but isn't in the table"
+      :bad_option(option) => "{option.name} must be {option.must_be}"
       :not_converged => "a fit didn't converge, so raise max_sweeps or tolerance"
+      :out_of_range => "a result is too large or too small for a float, so use other units"
+      :row_width(count) => "the row has {count.found} values for {count.expected} columns"
     }
   }
 }

@@ -1,0 +1,60 @@
+// One fitted model, in the caller's own units.
+
+import ./design { Design }
+import ./problem { Cell, Mismatch, Problem }
+import ./screening { Screening, Solution }
+
+pub data Fit {
+  penalty: F64,
+  intercept: F64,
+  coefficients: List<F64>,     // One for each column. It's exactly 0 if the column is left out.
+  screening: List<Screening>,  // One for each column.
+}
+
+internal fn Fit.of(design: Design, solution: Solution, penalty: F64) -> Fit {
+  var coefficients = List.filled(solution.coefficients.size, 0.0), intercept = design.outcomes.mean
+  for column, standardized in solution.coefficients {
+    if standardized == 0.0 { continue }
+
+    coefficient = standardized * (design.outcomes.spread / design.columns[column].spread)
+    coefficients[column] = in_range(coefficient)
+    intercept -= coefficient * design.columns[column].mean
+  }
+
+  if not intercept.is_finite() { fail Problem.out_of_range }
+  Fit { penalty, intercept, coefficients, screening: solution.screening }
+}
+
+// The columns that are in the model, from left to right.
+pub fn Fit.predictors(self) -> List<Int> {
+  var columns = List<Int>()
+  for column, coefficient in @coefficients {
+    if coefficient != 0.0 { columns.push(column) }
+  }
+
+  columns
+}
+
+// Predicts the outcome of a row that's as wide as the table. Columns that the model leaves out
+// aren't read, so they may hold anything, even NaN.
+pub fn Fit.predict(self, row: [F64]) -> F64 fails Problem {
+  if row.size != @coefficients.size {
+    fail Problem.row_width(Mismatch { expected: @coefficients.size, found: row.size })
+  }
+
+  var prediction = @intercept
+  for column, coefficient in @coefficients {
+    if coefficient == 0.0 { continue }
+    if not row[column].is_finite() { fail Problem.value_not_finite(Cell { row: 0, column }) }
+    prediction += coefficient * row[column]
+  }
+
+  if not prediction.is_finite() { fail Problem.out_of_range }
+  prediction
+}
+
+// Passes on a result that shouldn't be zero, unless it overflowed or underflowed.
+pub fn in_range(number: F64) -> F64 {
+  if not (F64.smallest_normal() <= number.abs() <= F64.max_value()) { fail Problem.out_of_range }
+  number
+}

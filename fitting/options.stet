@@ -1,0 +1,42 @@
+import ./problem { BadOption, Problem }
+
+pub data Options {
+  // The lasso's share of the penalty. 1 is the lasso, and anything less is an elastic net.
+  lasso_share: F64 = 1.0,
+
+  // Columns that are never screened out or penalized.
+  required: List<Int> = [],
+
+  // The path has this many penalties, evenly spaced on a log scale. The first just keeps out every
+  // column that isn't required, and the last is `last_ratio` times the first.
+  steps: Int = 100,
+  last_ratio: F64 = 0.001,
+
+  // Your own penalties, strongest first, in place of those.
+  penalties: List<F64>? = none,
+
+  // How far a column may be from its optimality condition, on the scale of a correlation.
+  tolerance: F64 = 1e-9,
+
+  // How many passes of coordinate descent one fit may take.
+  max_sweeps: Int = 100_000,
+}
+
+internal fn Options.validate(self) {
+  demand(0.0 < @lasso_share <= 1.0, "lasso_share", "above 0 and at most 1")
+  demand(@steps >= 1, "steps", "at least 1")
+  demand(0.0 < @last_ratio < 1.0, "last_ratio", "above 0 and below 1")
+  demand(0.0 < @tolerance < 1.0, "tolerance", "above 0 and below 1")
+  demand(@max_sweeps >= 1, "max_sweeps", "at least 1")
+
+  given = @penalties else return
+  demand(not given.is_empty(), "penalties", "at least one number")
+  for step, penalty in given {
+    demand(penalty.is_finite() and penalty >= 0.0, "penalties", "finite and not negative")
+    demand(step == 0 or penalty < given[step - 1], "penalties", "in decreasing order")
+  }
+}
+
+fn demand(holds: Bool, name: Str, must_be: Str) {
+  if not holds { fail Problem.bad_option(BadOption { name, must_be }) }
+}

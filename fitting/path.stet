@@ -1,0 +1,55 @@
+// Chooses the penalties, and fits them in turn, each starting from the one before.
+
+import ./descent { Penalty }
+import ./design { Design, largest_magnitude }
+import ./fit { Fit, in_range }
+import ./options { Options }
+import ./screening { Solution, solve }
+
+// A fit for each step, from the strongest penalty to the weakest.
+pub data FitPath { fits: List<Fit> }
+
+pub fn trace_path(rows: [List<F64>], outcomes: [F64], options: Options) -> FitPath {
+  options.validate()
+  design = Design.new(rows, outcomes, options.required)
+
+  var solution = required_only(design, options), fits = List<Fit>()
+  penalties = options.penalties else automatic_penalties(design, solution.penalty.lasso, options)
+  for penalty in penalties {
+    scaled = standardized_penalty(design, penalty, options.lasso_share)
+    solution = solve(design, solution, scaled, options.tolerance, options.max_sweeps)
+    fits.push(Fit.of(design, solution, penalty))
+  }
+
+  FitPath { fits }
+}
+
+pub fn FitPath.penalties(self) -> List<F64> { @fits.map(fit => fit.penalty) }
+
+// Fits just the required columns, and finds the weakest penalty that keeps the others out.
+fn required_only(design: Design, options: Options) -> Solution {
+  empty = Solution.empty(design)
+  var solution = solve(design, empty, empty.penalty, options.tolerance, options.max_sweeps)
+  solution.penalty.lasso = largest_magnitude(solution.pulls)
+  solution
+}
+
+fn automatic_penalties(design: Design, strongest_pull: F64, options: Options) -> List<F64> {
+  // If no column would ever enter, every penalty gives the same fit.
+  if strongest_pull <= options.tolerance { return [0.0] }
+
+  first = strongest_pull * design.outcomes.spread / options.lasso_share
+  var penalties: List<F64> = [in_range(first)]
+  for step in 1..options.steps {
+    penalties.push(in_range(first * options.last_ratio.pow(F64(step) / F64(options.steps - 1))))
+  }
+
+  penalties
+}
+
+fn standardized_penalty(design: Design, penalty: F64, lasso_share: F64) -> Penalty {
+  Penalty {
+    lasso: penalty * lasso_share / design.outcomes.spread,
+    ridge: penalty * (1.0 - lasso_share) / design.outcomes.spread,
+  }
+}
