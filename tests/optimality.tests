@@ -1,0 +1,94 @@
+// Checks fits against the objective in README.md, in the caller's units, with none of the package's
+// arithmetic. The objective is convex, so a fit that no one coefficient can improve is a minimum.
+import sparsepath { Fit, Options, trace_path }
+import ./samples { Sample }
+
+fn mean(numbers: [F64]) -> F64 { numbers.sum() / F64(numbers.size) }
+
+fn covariance(a: [F64], b: [F64]) -> F64 {
+  (mean_a, mean_b) = (mean(a), mean(b))
+  mean(List.filled_by(a.size, at => (a[at] - mean_a) * (b[at] - mean_b)))
+}
+
+fn expect_minimum(sample: Sample, options: Options, fit: Fit) {
+  var residuals = sample.outcomes
+  for at, row in sample.rows {
+    residuals[at] -= fit.intercept
+    for column, value in row { residuals[at] -= fit.coefficients[column] * value }
+  }
+
+  expect mean(residuals).is_near(0.0, 1e-9)
+
+  outcome_spread = covariance(sample.outcomes, sample.outcomes).sqrt()
+  for column, coefficient in fit.coefficients {
+    values = sample.rows.map(row => row[column])
+    variance = covariance(values, values)
+    is_required = options.required.has(column)
+    penalty = if is_required { 0.0 } else { fit.penalty }
+    lasso = penalty * options.lasso_share * variance.sqrt()
+    gain = covariance(values, residuals)
+
+    // The extra hundredth is for this test's own rounding.
+    allowed = 1.01 * options.tolerance * variance.sqrt() * outcome_spread
+    if coefficient == 0.0 {
+      expect coefficient.bits() == 0 and gain.abs() <= lasso + allowed
+    } else {
+      ridge = penalty * (1.0 - options.lasso_share) * variance / outcome_spread
+      expect gain.is_near(lasso * coefficient.sign() + ridge * coefficient, allowed)
+    }
+
+    if fit.screening[column] is :skipped { expect coefficient == 0.0 and not is_required }
+  }
+}
+
+fn expect_optimal_path(sample: Sample, options: Options) {
+  path = trace_path(sample.rows, sample.outcomes, options)
+  for fit in path.fits { expect_minimum(sample, options, fit) }
+}
+
+test "every fit is a minimum, for wide and tall tables" {
+  (height, width) = each((12, 40), (40, 10))
+  sample = samples.correlated(1, height, width, each(0.0, 0.9))
+  required: List<Int> = if each(false, true) { [2, 7] } else { [] }
+  expect_optimal_path(sample, Options { lasso_share: each(1.0, 0.5, 0.01), required, steps: 25 })
+}
+
+test "every fit is a minimum, with ties and copied or constant columns" (
+  seed: u64,
+  is_lasso: Bool,
+  required_count: u8,
+) {
+  sample = samples.degenerate(seed)
+  required = List.filled_by(Int(required_count) % (sample.rows[0].size + 1), column => column)
+  lasso_share = if is_lasso { 1.0 } else { 0.5 }
+  expect_optimal_path(sample, Options { lasso_share, required, steps: 15 })
+}
+
+test "the screen skips most columns of a wide table" {
+  sample = samples.correlated(1, 20, 100, 0.5)
+  path = trace_path(sample.rows, sample.outcomes)
+  verdicts = path.fits.flat_map(fit => fit.screening)
+  expect verdicts.count(verdict => verdict is :skipped) > verdicts.size / 2
+  for fit in path.fits { expect_minimum(sample, Options {}, fit) }
+}
+
+test "the screen's mistakes on a square table are mended" {
+  sample = samples.correlated(1, 20, 20, 0.5)
+  path = trace_path(sample.rows, sample.outcomes)
+  expect path.fits.any(fit => fit.screening.has(:recalled))
+  for fit in path.fits { expect_minimum(sample, Options {}, fit) }
+}
+
+test "a change of units changes no prediction" {
+  sample = samples.correlated(2, 15, 20, 0.5)
+  options = Options { lasso_share: each(1.0, 0.5), steps: 10 }
+  (column_unit, outcome_unit) = each((1e200, 1e150), (1e-200, 1000.0))
+  rows = sample.rows.map(row => row.map(value => value * column_unit))
+  converted = trace_path(rows, sample.outcomes.map(outcome => outcome * outcome_unit), options)
+
+  for step, fit in trace_path(sample.rows, sample.outcomes, options).fits {
+    expect converted.fits[step].predictors() == fit.predictors()
+    prediction = converted.fits[step].predict(rows[0]) / outcome_unit
+    expect prediction.is_near(fit.predict(sample.rows[0]), 1e-6)
+  }
+}

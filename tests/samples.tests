@@ -1,0 +1,36 @@
+// Tables for the other tests.
+import random
+
+pub data Sample { rows: List<List<F64>>, outcomes: List<F64> }
+
+// Each column has its own units, and the given correlation with the one before it. The outcomes
+// depend on columns 0, 3 and 6.
+pub fn correlated(seed: u64, height: Size, width: Size, correlation: F64) -> Sample {
+  var rng = random.new(seed), sample = Sample { rows: [], outcomes: [] }
+  for _ in 0..height {
+    var signals = List<F64>(), signal = rng.normal()
+    for _ in 0..width {
+      signal = correlation * signal + (1.0 - correlation * correlation).sqrt() * rng.normal()
+      signals.push(signal)
+    }
+
+    sample.rows.push(List.filled_by(width, column => (signals[column] + 2.0) * F64(column + 1)))
+    sample.outcomes.push(
+      10.0 + 3.0 * signals[0] - 2.0 * signals[3] + signals[6] + 0.5 * rng.normal()
+    )
+  }
+
+  sample
+}
+
+// A tiny table of -1, 0 and 1, which often has ties, constant columns and copies of columns.
+pub fn degenerate(seed: u64) -> Sample {
+  var rng = random.new(seed), sample = Sample { rows: [], outcomes: [] }
+  width = rng.below(9)
+  for _ in 0..rng.between(2, 7) {
+    sample.rows.push(List.filled_by(width, _ => F64(rng.between(-1, 1))))
+    sample.outcomes.push(F64(rng.between(-2, 2)))
+  }
+
+  sample
+}
