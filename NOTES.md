@@ -18,3 +18,4 @@
 - A column whose values are the same, or differ only by rounding, has a coefficient of zero even if it's required. The intercept stands for it.
 - If no column would ever enter, as when the outcomes are constant or every column is required, the automatic path is a single fit with a penalty of 0.
 - A result that overflows or underflows a float is a failure.
+- Among predictors that enter at the same step, required ones come first, by column, and then the others by the size of their standardized coefficients.

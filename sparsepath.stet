@@ -2,6 +2,7 @@
 
 pub module
 
+import ./fitting/entries
 import ./fitting/fit
 import ./fitting/options as settings
 import ./fitting/path
@@ -11,6 +12,7 @@ import ./fitting/screening
 pub type Options = settings.Options
 pub type FitPath = path.FitPath
 pub type Fit = fit.Fit
+pub type Entry = entries.Entry
 pub type Screening = screening.Screening
 
 pub type Problem = problem.Problem

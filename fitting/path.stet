@@ -2,12 +2,15 @@
 
 import ./descent { Penalty }
 import ./design { Design, largest_magnitude }
+import ./entries { Entry, entry_order }
 import ./fit { Fit, in_range }
 import ./options { Options }
 import ./screening { Solution, solve }
 
-// A fit for each step, from the strongest penalty to the weakest.
-pub data FitPath { fits: List<Fit> }
+pub data FitPath {
+  fits: List<Fit>,       // One for each step, from the strongest penalty to the weakest.
+  entries: List<Entry>,  // The predictors, in the order that they enter.
+}
 
 pub fn trace_path(rows: [List<F64>], outcomes: [F64], options: Options) -> FitPath {
   options.validate()
@@ -21,7 +24,8 @@ pub fn trace_path(rows: [List<F64>], outcomes: [F64], options: Options) -> FitPa
     fits.push(Fit.of(design, solution, penalty))
   }
 
-  FitPath { fits }
+  entries = entry_order(design, fits)
+  FitPath { fits, entries }
 }
 
 pub fn FitPath.penalties(self) -> List<F64> { @fits.map(fit => fit.penalty) }

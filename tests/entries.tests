@@ -1,0 +1,49 @@
+import sparsepath { Entry, Options, trace_path }
+import ./samples
+
+// Four uncorrelated columns, of which the last is constant. The others' effects are 1, 3 and 2.
+const rows: List<List<F64>> = [
+  [1.0, 100.0, 1.0, 5.0],
+  [1.0, -100.0, -1.0, 5.0],
+  [-1.0, 100.0, -1.0, 5.0],
+  [-1.0, -100.0, 1.0, 5.0],
+]
+
+const outcomes = [6.0, -4.0, 0.0, -2.0]
+
+fn columns_and_steps(options: Options) -> List<(Int, Int)> {
+  trace_path(rows, outcomes, options).entries.map(entry => (entry.column, entry.step))
+}
+
+test "stronger predictors enter first" {
+  expect columns_and_steps(Options { penalties: [3.5, 2.5, 1.5, 0.5] }) == [(1, 1), (2, 2), (0, 3)]
+  expect columns_and_steps(Options { steps: 1 }) == []
+}
+
+test "within a step, required predictors come first, and then the larger effects" {
+  expect columns_and_steps(Options { penalties: [0.5] }) == [(1, 0), (2, 0), (0, 0)]
+  expect columns_and_steps(Options { penalties: [0.5], required: [3, 0] })
+    == [(0, 0), (1, 0), (2, 0)]
+}
+
+test "a predictor that leaves and returns is listed once, at its first step" {
+  sample = samples.correlated(1, 20, 20, 0.5)
+  path = trace_path(sample.rows, sample.outcomes)
+  var has_returned = false
+  for column in 0..20 {
+    is_in = path.fits.map(fit => fit.predictors().has(column))
+    expected: List<Entry> = if is_in.find(true) is some(step) {
+      [Entry { column, step }]
+    } else {
+      []
+    }
+
+    expect path.entries.filter(entry => entry.column == column) == expected
+
+    var spells = is_in
+    spells.dedup()
+    if spells.count(is_present => is_present) > 1 { has_returned = true }
+  }
+
+  expect has_returned
+}
