@@ -11,6 +11,8 @@ pub type Problem =
   | value_not_finite(Cell)
   | outcome_not_finite(Int)
   | no_such_column(Int)
+  | fold_count(Mismatch)
+  | too_few_folds
   | bad_option(BadOption)
   | not_converged
   | out_of_range
@@ -25,6 +27,8 @@ pub Problem is Shown {
       :value_not_finite(cell) => "row {cell.row}, column {cell.column} isn't a finite number"
       :outcome_not_finite(row) => "the outcome of row {row} isn't a finite number"
       :no_such_column(column) => "column {column} is required, but isn't in the table"
+      :fold_count(count) => "there are {count.found} fold labels for {count.expected} rows"
+      :too_few_folds => "the rows must be in at least two different folds"
       :bad_option(option) => "{option.name} must be {option.must_be}"
       :not_converged => "a fit didn't converge, so raise max_sweeps or tolerance"
       :out_of_range => "a result is too large or too small for a float, so use other units"

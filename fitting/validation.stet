@@ -1,0 +1,89 @@
+// Scores each penalty on rows that its models weren't fitted on.
+
+import math
+import ./fit { Fit, in_range }
+import ./options { Options }
+import ./path { trace_path }
+import ./problem { Mismatch, Problem }
+
+pub data Score {
+  penalty: F64,
+  error: F64,  // The mean squared error over all the rows, each predicted without its fold.
+  standard_error: F64,
+  fold_errors: List<F64>,  // Each fold's mean squared error, from the lowest label to the highest.
+}
+
+// Some of the table's rows.
+data Subset { rows: List<List<F64>> = [], outcomes: List<F64> = [] }
+
+// `share` is the fold's share of the rows, and `errors` has an item for each penalty.
+data FoldResult { share: F64, errors: List<F64> }
+
+pub fn score_penalties(
+  rows: [List<F64>],
+  outcomes: [F64],
+  folds: [Int],
+  penalties: [F64],
+  options: Options,
+) -> List<Score> {
+  // Every fold takes the same penalties, so that their errors can be compared step by step.
+  fold_options = Options { ..options, penalties: copy penalties }
+
+  var results = List<FoldResult>()
+  for label in fold_labels(folds, rows.size) {
+    (training, held_out) = split(rows, outcomes, folds, label)
+    path = trace_path(training.rows, training.outcomes, fold_options)
+    errors = path.fits.map(fit => mean_squared_error(fit, held_out))
+    results.push(FoldResult { share: F64(held_out.rows.size) / F64(rows.size), errors })
+  }
+
+  List.filled_by(penalties.size, step => pool(results, step, penalties[step]))
+}
+
+fn fold_labels(folds: [Int], row_count: Size) -> List<Int> {
+  if folds.size != row_count {
+    fail Problem.fold_count(Mismatch { expected: row_count, found: folds.size })
+  }
+
+  var labels = folds.sorted()
+  labels.dedup()
+  if labels.size < 2 { fail Problem.too_few_folds }
+  labels
+}
+
+fn split(rows: [List<F64>], outcomes: [F64], folds: [Int], label: Int) -> (Subset, Subset) {
+  var training = Subset {}, held_out = Subset {}
+  for at, fold in folds {
+    edit subset = if fold == label { held_out } else { training }
+    subset.rows.push(rows[at])
+    subset.outcomes.push(outcomes[at])
+  }
+
+  (training, held_out)
+}
+
+fn mean_squared_error(fit: Fit, subset: Subset) -> F64 {
+  var misses = List<F64>()
+  for at, row in subset.rows { misses.push(subset.outcomes[at] - fit.predict(row)) }
+
+  // An error that only underflowed to zero would make every penalty look perfect.
+  if misses.all(miss => miss == 0.0) { return 0.0 }
+  in_range(math.dot(misses, misses) / F64(misses.size))
+}
+
+fn pool(results: [FoldResult], step: Int, penalty: F64) -> Score {
+  error = results.sum(fold => fold.share * fold.errors[step])
+
+  // The errors are squares already, and hypot doesn't overflow as squaring them again could.
+  var deviation = 0.0
+  for fold in results {
+    deviation = deviation.hypot(fold.share.sqrt() * (fold.errors[step] - error))
+  }
+
+  Score {
+    penalty,
+    error,
+    standard_error: deviation / F64(results.size - 1).sqrt(),
+    fold_errors: results.map(fold => fold.errors[step]),
+  }
+}
