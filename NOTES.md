@@ -19,3 +19,4 @@
 - If no column would ever enter, as when the outcomes are constant or every column is required, the automatic path is a single fit with a penalty of 0.
 - A result that overflows or underflows a float is a failure.
 - Among predictors that enter at the same step, required ones come first, by column, and then the others by the size of their standardized coefficients.
+- If steps tie for the lowest error, the one with the strongest penalty is the best, and its standard error sets the limit.

@@ -1,4 +1,5 @@
-// Traces lasso and elastic-net fits from no predictors to many.
+// Traces lasso and elastic-net fits from no predictors to many, and chooses a penalty by
+// cross-validation. Start with `cross_validate`.
 
 pub module
 
@@ -8,12 +9,16 @@ import ./fitting/options as settings
 import ./fitting/path
 import ./fitting/problem
 import ./fitting/screening
+import ./fitting/selection
+import ./fitting/validation
 
 pub type Options = settings.Options
 pub type FitPath = path.FitPath
 pub type Fit = fit.Fit
 pub type Entry = entries.Entry
 pub type Screening = screening.Screening
+pub type Selection = selection.Selection
+pub type Score = validation.Score
 
 pub type Problem = problem.Problem
 pub type BadOption = problem.BadOption
@@ -25,4 +30,22 @@ pub type Mismatch = problem.Mismatch
 pub fn trace_path(rows: [List<F64>], outcomes: [F64], options: Options = Options {}) -> FitPath
     fails Problem {
   path.trace_path(rows, outcomes, options)
+}
+
+// Traces the path, scores each of its penalties, and recommends one. `folds` has a label for each
+// row, and rows with the same label are held out together.
+pub fn cross_validate(
+  rows: [List<F64>],
+  outcomes: [F64],
+  folds: [Int],
+  options: Options = Options {},
+) -> Selection fails Problem {
+  claim if succeeds { selection.is_best(result.scores, result.best) }
+  claim if succeeds {
+    selection.is_recommended(result.scores, result.scores[result.best], result.recommended)
+  }
+
+  whole = trace_path(rows, outcomes, options)
+  scores = validation.score_penalties(rows, outcomes, folds, whole.penalties(), options)
+  selection.select(whole, scores)
 }

@@ -46,7 +46,7 @@ pub fn Solution.empty(design: Design) -> Solution {
 // Finds the fit for a penalty, starting from the one before it.
 pub fn solve(
   design: Design,
-  previous: Solution,
+  take previous: Solution,
   penalty: Penalty,
   tolerance: F64,
   max_sweeps: Int,
@@ -59,7 +59,7 @@ pub fn solve(
   }
 
   var search = Search { penalty, tolerance, sweeps_left: max_sweeps }
-  var coefficients = previous.coefficients, screening = screen(design, previous, penalty)
+  var screening = screen(design, previous, penalty), coefficients = previous.coefficients
   loop {
     invariant skips_only_unused(design, coefficients, screening)
     decreases search.sweeps_left

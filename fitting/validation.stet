@@ -11,7 +11,7 @@ pub data Score {
   error: F64,  // The mean squared error over all the rows, each predicted without its fold.
   standard_error: F64,
   fold_errors: List<F64>,  // Each fold's mean squared error, from the lowest label to the highest.
-}
+} where error >= 0.0 and standard_error >= 0.0
 
 // Some of the table's rows.
 data Subset { rows: List<List<F64>> = [], outcomes: List<F64> = [] }

@@ -1,0 +1,62 @@
+import sparsepath { Options, cross_validate, trace_path }
+import ./samples
+
+fn in_turn(row_count: Size, fold_count: Int) -> List<Int> {
+  List.filled_by(row_count, row => row % fold_count)
+}
+
+test "the recommended model finds three real predictors among two hundred" {
+  sample = samples.correlated(3, 50, 200, 0.3)
+  selection = cross_validate(sample.rows, sample.outcomes, in_turn(50, 5), Options {
+    steps: 30,
+    last_ratio: 0.01,
+  })
+
+  expect selection.path.entries[..3].map(entry => entry.column) == [0, 3, 6]
+
+  chosen = selection.model().predictors()
+  expect [0, 3, 6].all(column => chosen.has(column))
+  expect chosen.size < selection.path.fits[selection.best].predictors().size
+  expect selection.model().penalty == selection.scores[selection.recommended].penalty
+}
+
+test "a fold's errors are those of a path that never saw its rows" {
+  sample = samples.correlated(4, 15, 20, 0.5)
+  options = Options { lasso_share: 0.7, required: [1], steps: 12 }
+  selection =
+    cross_validate(sample.rows, sample.outcomes, List.filled_by(15, row => row / 5), options)
+  expect selection.path == trace_path(sample.rows, sample.outcomes, options)
+
+  for fold in 0..3 {
+    (from, to) = (5 * fold, 5 * fold + 5)
+    without = trace_path(
+      sample.rows[..from] + sample.rows[to..],
+      sample.outcomes[..from] + sample.outcomes[to..],
+      Options { ..options, penalties: selection.path.penalties() },
+    )
+
+    for step, fit in without.fits {
+      var total = 0.0
+      for row in from..to {
+        total += (fit.predict(sample.rows[row]) - sample.outcomes[row]).powi(2)
+      }
+
+      expect selection.scores[step].fold_errors[fold].is_near(total / 5.0, 1e-10)
+    }
+  }
+}
+
+test "any tiny table gets a recommendation, even with one row to a fold" (
+  seed: u64,
+  leaves_one_out: Bool,
+) {
+  sample = samples.degenerate(seed)
+  folds = in_turn(sample.rows.size, if leaves_one_out { sample.rows.size } else { 2 })
+  selection = cross_validate(sample.rows, sample.outcomes, folds, Options { steps: 8 })
+  expect selection.scores.map(score => score.penalty) == selection.path.penalties()
+
+  best = selection.scores[selection.best]
+  expect selection.scores.all(score => score.error >= best.error)
+  expect selection.scores.find_where(score => score.error <= best.error + best.standard_error)
+    == selection.recommended
+}
