@@ -1,0 +1,38 @@
+// Times ten-fold cross-validation of a hundred penalties, on tables of several shapes.
+import random
+import sparsepath { Options, cross_validate }
+
+// Each column has the given correlation with the one before it, as in a spectrum.
+fn time(height: Size, width: Size, correlation: F64, lasso_share: F64) {
+  var rng = random.new(1), rows = List<List<F64>>(), outcomes = List<F64>()
+  for _ in 0..height {
+    var row = List<F64>(), value = rng.normal()
+    for _ in 0..width {
+      value = correlation * value + (1.0 - correlation * correlation).sqrt() * rng.normal()
+      row.push(value)
+    }
+
+    outcomes.push(3.0 * row[0] - 2.0 * row[width / 2] + row[width - 1] + 0.5 * rng.normal())
+    rows.push(row)
+  }
+
+  label = "{height} x {width}, correlation {correlation}, lasso share {lasso_share}"
+  folds = List.filled_by(height, row => row % 10)
+  start = Clock.monotonic()
+  selection = cross_validate(rows, outcomes, folds, Options { lasso_share }) catch problem {
+    Console.print("{label}: {problem}")
+    return
+  }
+
+  elapsed = Clock.monotonic() - start
+  Console.print("{label}: {selection.model().predictors().size} predictors in {elapsed.ms()} ms")
+}
+
+fn main() {
+  for lasso_share in [1.0, 0.5, 0.05] {
+    for correlation in [0.0, 0.9, 0.9999] { time(100, 500, correlation, lasso_share) }
+  }
+
+  time(200, 10_000, 0.5, 1.0)
+  time(5000, 500, 0.5, 1.0)
+}
