@@ -3,6 +3,7 @@
 import math
 import ./design { Design }
 import ./problem { Problem }
+import ./vectors { subtract_multiple }
 
 // A coefficient b costs lasso * |b| + ridge * b^2 / 2.
 pub data Penalty { lasso: F64, ridge: F64 }
@@ -89,10 +90,4 @@ pub fn residuals_of(design: Design, coefficients: [F64]) -> List<F64> {
   }
 
   residuals
-}
-
-simd fn subtract_multiple(edit target: [F64], factor: F64, values: [F64]) {
-  require values.size == target.size
-
-  for at in 0..target.size { target[at] -= factor * values[at] }
 }

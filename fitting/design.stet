@@ -2,6 +2,7 @@
 
 import math
 import ./problem { Cell, Mismatch, Problem }
+import ./vectors { largest_magnitude }
 
 // Numbers whose standard deviation is at most this share of their size differ only by rounding, as
 // 0.1 + 0.2 and 0.3 do. Scaling that difference up would make a predictor out of nothing.
@@ -75,10 +76,4 @@ fn center(edit values: [F64]) -> F64 {
   mean = math.sum(values) / F64(values.size)
   for edit value in values { value -= mean }
   mean
-}
-
-pub fn largest_magnitude(numbers: [F64]) -> F64 {
-  var largest = 0.0
-  for number in numbers { largest = max(largest, number.abs()) }
-  largest
 }

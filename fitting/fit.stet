@@ -3,6 +3,7 @@
 import ./design { Design }
 import ./problem { Cell, Mismatch, Problem }
 import ./screening { Screening, Solution }
+import ./vectors { nonzero_positions }
 
 pub data Fit {
   penalty: F64,
@@ -26,14 +27,7 @@ internal fn Fit.of(design: Design, solution: Solution, penalty: F64) -> Fit {
 }
 
 // The columns that are in the model, from left to right.
-pub fn Fit.predictors(self) -> List<Int> {
-  var columns = List<Int>()
-  for column, coefficient in @coefficients {
-    if coefficient != 0.0 { columns.push(column) }
-  }
-
-  columns
-}
+pub fn Fit.predictors(self) -> List<Int> { nonzero_positions(@coefficients) }
 
 // Predicts the outcome of a row that's as wide as the table. Columns that the model leaves out
 // aren't read, so they may hold anything, even NaN.

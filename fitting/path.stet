@@ -1,11 +1,12 @@
 // Chooses the penalties, and fits them in turn, each starting from the one before.
 
 import ./descent { Penalty }
-import ./design { Design, largest_magnitude }
+import ./design { Design }
 import ./entries { Entry, entry_order }
 import ./fit { Fit, in_range }
 import ./options { Options }
 import ./screening { Solution, solve }
+import ./vectors { largest_magnitude }
 
 pub data FitPath {
   fits: List<Fit>,       // One for each step, from the strongest penalty to the weakest.
