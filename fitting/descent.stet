@@ -2,34 +2,10 @@
 
 import math
 import ./design { Design }
+import ./newton
+import ./penalty { Penalty }
 import ./problem { Problem }
 import ./vectors { subtract_multiple }
-
-// A coefficient b costs lasso * |b| + ridge * b^2 / 2.
-pub data Penalty { lasso: F64, ridge: F64 }
-
-pub fn Penalty.on(self, design: Design, column: Int) -> Penalty {
-  if design.is_required[column] { Penalty { lasso: 0.0, ridge: 0.0 } } else { self }
-}
-
-// How fast the cost changes with a coefficient that isn't zero.
-pub fn Penalty.slope(self, coefficient: F64) -> F64 {
-  @lasso.copysign(coefficient) + @ridge * coefficient
-}
-
-// The optimality (KKT) condition for one column. Its `pull` is its dot product with the residuals,
-// which is how fast the squared error falls as its coefficient grows. A NaN never passes.
-pub fn Penalty.is_balanced(self, coefficient: F64, pull: F64, tolerance: F64) -> Bool {
-  if coefficient == 0.0 { return pull.abs() <= @lasso + tolerance }
-  (pull - @slope(coefficient)).abs() <= tolerance
-}
-
-// The best value for one coefficient while the others stay as they are.
-fn Penalty.best_coefficient(self, coefficient: F64, pull: F64) -> F64 {
-  unpenalized = coefficient + pull
-  if unpenalized.abs() <= @lasso { return 0.0 }
-  (unpenalized - @lasso.copysign(unpenalized)) / (1.0 + @ridge)
-}
 
 // The search for one fit. It may take several descents, which share a budget of sweeps.
 pub data Search { penalty: Penalty, tolerance: F64, sweeps_left: Int }
@@ -39,9 +15,18 @@ pub fn Search.descend(edit self, design: Design, candidates: [Int], edit coeffic
   claim moves_only(candidates, old coefficients, coefficients)
 
   var residuals = residuals_of(design, coefficients)
+
+  // Waiting this long for each jump means that jumps take at most about half of the time.
+  sweeps_per_jump = newton.cost_in_sweeps(design, candidates.size)
+  var sweeps = 0
   while @sweeps_left > 0 {
     @sweeps_left -= 1
     if not @sweep(design, candidates, edit coefficients, edit residuals) { return }
+
+    sweeps += 1
+    if sweeps % sweeps_per_jump == 0 {
+      newton.jump(design, @penalty, edit coefficients, edit residuals)
+    }
   }
 
   fail Problem.not_converged

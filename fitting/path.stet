@@ -1,10 +1,10 @@
 // Chooses the penalties, and fits them in turn, each starting from the one before.
 
-import ./descent { Penalty }
 import ./design { Design }
 import ./entries { Entry, entry_order }
 import ./fit { Fit, in_range }
 import ./options { Options }
+import ./penalty { Penalty }
 import ./screening { Solution, solve }
 import ./vectors { largest_magnitude }
 

@@ -2,8 +2,9 @@
 // decides whether the fit stands, so neither the guess nor the descent has to be trusted.
 
 import math
-import ./descent { Penalty, Search, residuals_of }
+import ./descent { Search, residuals_of }
 import ./design { Design }
+import ./penalty { Penalty }
 
 // What the screen did with a column, for one fit.
 pub type Screening =

@@ -13,6 +13,8 @@ pub fn largest_magnitude(numbers: [F64]) -> F64 {
 }
 
 pub fn nonzero_positions(numbers: [F64]) -> List<Int> {
+  claim every at in result { 0 <= at < numbers.size and numbers[at] != 0.0 }
+
   var positions = List<Int>()
   for at, number in numbers {
     if number != 0.0 { positions.push(at) }

@@ -92,3 +92,14 @@ test "a change of units changes no prediction" {
     expect prediction.is_near(fit.predict(sample.rows[0]), 1e-6)
   }
 }
+
+test "nearly identical columns converge in few sweeps" {
+  sample = samples.correlated(5, 15, 30, each(0.9999, 0.99999999))
+  required: List<Int> = if each(false, true) { [10, 11, 12] } else { [] }
+  expect_optimal_path(sample, Options {
+    lasso_share: each(1.0, 0.5),
+    required,
+    steps: 20,
+    max_sweeps: 500,
+  })
+}

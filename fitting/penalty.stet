@@ -1,0 +1,29 @@
+// The elastic-net penalty on one coefficient, in standardized units.
+
+import ./design { Design }
+
+// A coefficient b costs lasso * |b| + ridge * b^2 / 2.
+pub data Penalty { lasso: F64, ridge: F64 }
+
+pub fn Penalty.on(self, design: Design, column: Int) -> Penalty {
+  if design.is_required[column] { Penalty { lasso: 0.0, ridge: 0.0 } } else { self }
+}
+
+// How fast the cost changes with a coefficient that isn't zero.
+pub fn Penalty.slope(self, coefficient: F64) -> F64 {
+  @lasso.copysign(coefficient) + @ridge * coefficient
+}
+
+// The optimality (KKT) condition for one column. Its `pull` is its dot product with the residuals,
+// which is how fast the squared error falls as its coefficient grows. A NaN never passes.
+pub fn Penalty.is_balanced(self, coefficient: F64, pull: F64, tolerance: F64) -> Bool {
+  if coefficient == 0.0 { return pull.abs() <= @lasso + tolerance }
+  (pull - @slope(coefficient)).abs() <= tolerance
+}
+
+// The best value for one coefficient while the others stay as they are.
+pub fn Penalty.best_coefficient(self, coefficient: F64, pull: F64) -> F64 {
+  unpenalized = coefficient + pull
+  if unpenalized.abs() <= @lasso { return 0.0 }
+  (unpenalized - @lasso.copysign(unpenalized)) / (1.0 + @ridge)
+}
