@@ -29,6 +29,8 @@ pub type Mismatch = problem.Mismatch
 // outcome.
 pub fn trace_path(rows: [List<F64>], outcomes: [F64], options: Options = Options {}) -> FitPath
     fails Problem {
+  claim if succeeds { path.is_sound(result, options.required, rows[0].size) }
+
   path.trace_path(rows, outcomes, options)
 }
 
@@ -40,9 +42,14 @@ pub fn cross_validate(
   folds: [Int],
   options: Options = Options {},
 ) -> Selection fails Problem {
+  claim if succeeds { path.is_sound(result.path, options.required, rows[0].size) }
   claim if succeeds { selection.is_best(result.scores, result.best) }
   claim if succeeds {
     selection.is_recommended(result.scores, result.scores[result.best], result.recommended)
+  }
+
+  claim if succeeds {
+    identical(result.model().penalty, result.scores[result.recommended].penalty)
   }
 
   whole = trace_path(rows, outcomes, options)

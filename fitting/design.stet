@@ -17,6 +17,13 @@ pub data Design { columns: List<Standardized>, is_required: List<Bool>, outcomes
   where is_required.size == columns.size
 
 pub fn Design.new(rows: [List<F64>], outcomes: [F64], required: [Int]) -> Design {
+  claim if succeeds { rows.size > 0 and result.columns.size == rows[0].size }
+  claim if succeeds {
+    every column in required {
+      0 <= column < result.columns.size and result.is_required[column]
+    }
+  }
+
   width = checked_width(rows)
   check_outcomes(outcomes, rows.size)
   for column in required {

@@ -13,6 +13,9 @@ pub data Fit {
 }
 
 internal fn Fit.of(design: Design, solution: Solution, penalty: F64) -> Fit {
+  claim if succeeds { result.screening == solution.screening }
+  claim if succeeds { has_same_zeros(solution.coefficients, result.coefficients) }
+
   var coefficients = List.filled(solution.coefficients.size, 0.0), intercept = design.outcomes.mean
   for column, standardized in solution.coefficients {
     if standardized == 0.0 { continue }
@@ -24,6 +27,27 @@ internal fn Fit.of(design: Design, solution: Solution, penalty: F64) -> Fit {
 
   if not intercept.is_finite() { fail Problem.out_of_range }
   Fit { penalty, intercept, coefficients, screening: solution.screening }
+}
+
+// The change of units neither adds a predictor nor loses one, and a zero is never -0.
+spec fn has_same_zeros(standardized: [F64], converted: [F64]) -> Bool {
+  converted.size == standardized.size and every column in 0..converted.size {
+    if standardized[column] == 0.0 {
+      identical(converted[column], 0.0)
+    } else {
+      converted[column] != 0.0
+    }
+  }
+}
+
+// No required column was screened out, and a column that stayed out has a coefficient of zero.
+pub spec fn is_screened_safely(fit: Fit, required: [Int], width: Int) -> Bool {
+  fit.coefficients.size == width
+    and fit.screening.size == width
+    and every column in required { 0 <= column < width and fit.screening[column] is :kept }
+    and every column in 0..width {
+      if fit.screening[column] is :skipped { fit.coefficients[column] == 0.0 }
+    }
 }
 
 // The columns that are in the model, from left to right.

@@ -26,11 +26,7 @@ pub fn jump(design: Design, penalty: Penalty, edit coefficients: [F64], edit res
     invariant every column in active { (old coefficients)[column] != 0.0 }
     decreases active.size
 
-    var direction = active.map(column => {
-      pull = math.dot(design.columns[column].values, residuals)
-      pull - penalty.on(design, column).slope(coefficients[column])
-    })
-
+    var direction = downhill(design, penalty, active, coefficients, residuals)
     factor.solve(edit direction)
 
     crossing = first_crossing(design, active, coefficients, direction)
@@ -49,6 +45,23 @@ pub fn jump(design: Design, penalty: Penalty, edit coefficients: [F64], edit res
 // About how many sweeps take as long as one jump.
 pub fn cost_in_sweeps(design: Design, candidate_count: Size) -> Int {
   2 + candidate_count / 4 + candidate_count * candidate_count / (12 * design.outcomes.values.size)
+}
+
+// How fast the objective falls as each active coefficient grows.
+fn downhill(
+  design: Design,
+  penalty: Penalty,
+  active: [Int],
+  coefficients: [F64],
+  residuals: [F64],
+) -> List<F64> {
+  var rates = List<F64>()
+  for column in active {
+    pull = math.dot(design.columns[column].values, residuals)
+    rates.push(pull - penalty.on(design, column).slope(coefficients[column]))
+  }
+
+  rates
 }
 
 fn curvature(design: Design, penalty: Penalty, active: [Int]) -> Cholesky? {

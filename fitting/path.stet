@@ -1,8 +1,8 @@
 // Chooses the penalties, and fits them in turn, each starting from the one before.
 
 import ./design { Design }
-import ./entries { Entry, entry_order }
-import ./fit { Fit, in_range }
+import ./entries { Entry, entry_order, is_entry_order }
+import ./fit { Fit, in_range, is_screened_safely }
 import ./options { Options }
 import ./penalty { Penalty }
 import ./screening { Solution, solve }
@@ -13,7 +13,14 @@ pub data FitPath {
   entries: List<Entry>,  // The predictors, in the order that they enter.
 }
 
+pub spec fn is_sound(path: FitPath, required: [Int], width: Int) -> Bool {
+  is_entry_order(path.entries, path.fits, width)
+    and every fit in path.fits { is_screened_safely(fit, required, width) }
+}
+
 pub fn trace_path(rows: [List<F64>], outcomes: [F64], options: Options) -> FitPath {
+  claim if succeeds { is_sound(result, options.required, rows[0].size) }
+
   options.validate()
   design = Design.new(rows, outcomes, options.required)
 

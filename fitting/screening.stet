@@ -79,9 +79,10 @@ pub spec fn skips_only_unused(design: Design, coefficients: [F64], screening: [S
   screening.size == coefficients.size
     and screening.size == design.is_required.size
     and every column in 0..screening.size {
-      if screening[column] is :skipped {
-        coefficients[column] == 0.0 and not design.is_required[column]
-      }
+      if design.is_required[column] { screening[column] is :kept }
+    }
+    and every column in 0..screening.size {
+      if screening[column] is :skipped { coefficients[column] == 0.0 }
     }
 }
 
@@ -122,7 +123,7 @@ fn recheck(
   }
 
   claim every column in 0..screening.size {
-    if screening[column] is :skipped { (old screening)[column] is :skipped }
+    (old screening)[column] is :skipped or screening[column] == (old screening)[column]
   }
 
   var is_accepted = true
