@@ -20,3 +20,4 @@
 - A result that overflows or underflows a float is a failure.
 - Among predictors that enter at the same step, required ones come first, by column, and then the others by the size of their standardized coefficients.
 - If steps tie for the lowest error, the one with the strongest penalty is the best, and its standard error sets the limit.
+- If columns are copies of each other, several lasso fits are equally good, and the result is one of them. So a required column that other required ones already account for can have a coefficient of zero, and then isn't in the entry order.
