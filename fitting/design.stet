@@ -1,7 +1,7 @@
 // Checks the caller's table, and puts it in the form that the solver works on.
 
 import math
-import ./problem { Cell, Mismatch, Problem }
+import ./problem { Cell, Mismatch, Problem, in_range }
 import ./vectors { largest_magnitude }
 
 // Numbers whose standard deviation is at most this share of their size differ only by rounding, as
@@ -75,7 +75,7 @@ fn standardize(numbers: [F64]) -> Standardized {
   }
 
   for edit value in values { value /= length }
-  Standardized { values, mean, spread: spread.ldexp(exponent) }
+  Standardized { values, mean, spread: in_range(spread.ldexp(exponent)) }
 }
 
 // Subtracts the mean, and returns it.

@@ -17,6 +17,10 @@ test "numbers that differ only by rounding are constant" {
   expect standardize([0.0]) == Standardized { values: [0.0], mean: 0.0, spread: 1.0 }
 }
 
+test "a spread that underflows is a failure, and not a zero to divide by" {
+  expect standardize([0.0, 0.0, 5e-324, 0.0]) fails :out_of_range
+}
+
 test "a design holds the table by columns" {
   design = Design.new([[1.0, 10.0], [3.0, 30.0]], [0.0, 8.0], [1, 1])
   expect design.columns.map(column => column.mean) == [2.0, 20.0]

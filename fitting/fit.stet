@@ -1,7 +1,7 @@
 // One fitted model, in the caller's own units.
 
 import ./design { Design }
-import ./problem { Cell, Mismatch, Problem }
+import ./problem { Cell, Mismatch, Problem, in_range }
 import ./screening { Screening, Solution }
 import ./vectors { nonzero_positions }
 
@@ -69,10 +69,4 @@ pub fn Fit.predict(self, row: [F64]) -> F64 fails Problem {
 
   if not prediction.is_finite() { fail Problem.out_of_range }
   prediction
-}
-
-// Passes on a result that shouldn't be zero, unless it overflowed or underflowed.
-pub fn in_range(number: F64) -> F64 {
-  if not (F64.smallest_normal() <= number.abs() <= F64.max_value()) { fail Problem.out_of_range }
-  number
 }

@@ -2,9 +2,10 @@
 
 import ./design { Design }
 import ./entries { Entry, entry_order, is_entry_order }
-import ./fit { Fit, in_range, is_screened_safely }
+import ./fit { Fit, is_screened_safely }
 import ./options { Options }
 import ./penalty { Penalty }
+import ./problem { in_range }
 import ./screening { Solution, solve }
 import ./vectors { largest_magnitude }
 

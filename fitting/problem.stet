@@ -36,3 +36,9 @@ pub Problem is Shown {
     }
   }
 }
+
+// Passes on a result that shouldn't be zero, unless it overflowed or underflowed.
+pub fn in_range(number: F64) -> F64 {
+  if not (F64.smallest_normal() <= number.abs() <= F64.max_value()) { fail Problem.out_of_range }
+  number
+}

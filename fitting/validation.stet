@@ -1,10 +1,10 @@
 // Scores each penalty on rows that its models weren't fitted on.
 
 import math
-import ./fit { Fit, in_range }
+import ./fit { Fit }
 import ./options { Options }
 import ./path { trace_path }
-import ./problem { Mismatch, Problem }
+import ./problem { Mismatch, Problem, in_range }
 
 pub data Score {
   penalty: F64,

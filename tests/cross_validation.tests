@@ -60,3 +60,20 @@ test "any tiny table gets a recommendation, even with one row to a fold" (
   expect selection.scores.find_where(score => score.error <= best.error + best.standard_error)
     == selection.recommended
 }
+
+const extremes = [0.0, 1.0, -3.0, 1e-150, 1e150, 5e-324, F64.max_value(), -F64.max_value()]
+
+test "extreme numbers give finite results or say that they can't" (picks: [u8; 12]) {
+  numbers = picks.map(pick => extremes[pick % 8])
+  rows = List.filled_by(4, row => copy numbers[2 * row..2 * row + 2])
+  options = Options { steps: 4 }
+  selection = cross_validate(rows, numbers[8..], in_turn(4, 2), options) catch problem {
+    expect problem == :out_of_range
+    return
+  }
+
+  expect selection.scores.all(score => score.error.is_finite() and score.standard_error.is_finite())
+  for fit in selection.path.fits {
+    expect fit.intercept.is_finite() and fit.coefficients.all(value => value.is_finite())
+  }
+}
