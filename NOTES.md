@@ -1,8 +1,7 @@
 # Notes
 
 ## Open questions about the spec
-- **Is a required predictor penalized?** SPEC.md says only that it's never screened out. A user who marks one presumably wants it in the model, so it has no penalty, and the path starts from the required predictors alone instead of from none.
-- **How do folds of unequal size count?** Each counts in proportion to its rows, in both the error and its standard error.
+None.
 
 ## Rules that must always hold
 1. A predictor that's left out has a coefficient of exactly zero.
@@ -14,6 +13,9 @@
 7. Bad input, or a fit that doesn't converge, is a failure and never a wrong answer.
 
 ## Other rules
+- A required predictor has no penalty, so the path starts from the required predictors alone instead of from none.
+- Each fold counts in proportion to its rows, in both the error and its standard error.
+- If `last_ratio` is so near 1 that several steps round to the same penalty, they count as one, and the path has fewer than `steps`.
 - A missing value (NaN) or an infinity in the table or the outcomes is refused, and never filled in.
 - A column whose values are the same, or differ only by rounding, has a coefficient of zero even if it's required. The intercept stands for it.
 - If no column would ever enter, as when the outcomes are constant or every column is required, the automatic path is a single fit with a penalty of 0.

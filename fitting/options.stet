@@ -8,7 +8,8 @@ pub data Options {
   required: List<Int> = [],
 
   // The path has this many penalties, evenly spaced on a log scale. The first just keeps out every
-  // column that isn't required, and the last is `last_ratio` times the first.
+  // column that isn't required, and the last is `last_ratio` times the first. Steps that round to
+  // the same penalty count as one.
   steps: Int = 100,
   last_ratio: F64 = 0.001,
 

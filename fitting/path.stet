@@ -54,7 +54,10 @@ fn automatic_penalties(design: Design, strongest_pull: F64, options: Options) ->
   first = strongest_pull * design.outcomes.spread / options.lasso_share
   var penalties: List<F64> = [in_range(first)]
   for step in 1..options.steps {
-    penalties.push(in_range(first * options.last_ratio.pow(F64(step) / F64(options.steps - 1))))
+    penalty = in_range(first * options.last_ratio.pow(F64(step) / F64(options.steps - 1)))
+
+    // With a ratio very near 1, several steps round to the same penalty.
+    if penalty < penalties[penalties.size - 1] { penalties.push(penalty) }
   }
 
   penalties

@@ -77,3 +77,13 @@ test "extreme numbers give finite results or say that they can't" (picks: [u8; 1
     expect fit.intercept.is_finite() and fit.coefficients.all(value => value.is_finite())
   }
 }
+
+test "penalties that are too close for a float to tell apart are fitted once" {
+  sample = samples.correlated(4, 12, 8, 0.5)
+  options = Options { last_ratio: each(0.999999999999999, 1.0.nextafter(0.0)) }
+  selection = cross_validate(sample.rows, sample.outcomes, in_turn(12, 3), options)
+  penalties = selection.path.penalties()
+  expect selection.scores.map(score => score.penalty) == penalties
+  for step in 1..penalties.size { expect penalties[step] < penalties[step - 1] }
+  expect penalties.last() == penalties[0] * options.last_ratio
+}
