@@ -103,3 +103,9 @@ test "nearly identical columns converge in few sweeps" {
     max_sweeps: 500,
   })
 }
+
+test "every fit meets the caller's own tolerance" {
+  sample = samples.correlated(6, 20, 12, 0.5)
+  required: List<Int> = if each(false, true) { [1, 2] } else { [] }
+  expect_optimal_path(sample, Options { tolerance: each(1e-3, 1e-12), required, steps: 10 })
+}
