@@ -1,14 +1,23 @@
 // Solves linear systems with a symmetric, positive definite matrix, from which unknowns can be
 // removed cheaply.
 
+must not panic
+
 import math
 import ./vectors { subtract_multiple }
 
 // The matrix is L times its transpose, and `rows[i]` is row i of L, up to the diagonal.
-pub type Cholesky { rows: List<List<F64>> }
+pub type Cholesky { pub readonly rows: List<List<F64>> }
+  claim is_triangle(@rows)
+
+spec fn is_triangle(rows: [List<F64>]) -> Bool {
+  every i, row in rows { row.size == i + 1 }
+}
 
 // Returns none if the matrix isn't positive definite, as far as floats can tell.
 pub fn Cholesky.of(size: Size, entry: fn(Int, Int) -> F64) -> Cholesky? {
+  claim if result is some(factor) { factor.rows.size == size }
+
   var rows = List<List<F64>>()
   for i in 0..size {
     var row = List.filled_by(i + 1, j => entry(i, j))
@@ -36,11 +45,19 @@ pub fn Cholesky.solve(self, edit values: [F64]) {
 
 // Removes a row and its column from the matrix.
 pub fn Cholesky.remove(edit self, index: Int) {
+  require 0 <= index < @rows.size
+
+  claim @rows.size == old @rows.size - 1
+
   _ = @rows.remove(index)
 
   // Each later row now ends one place past the diagonal. Rotating two columns of L clears that
   // place, and doesn't change the product.
   for i in index..@rows.size {
+    invariant every at, row in @rows {
+      row.size == if at < i { at + 1 } else { at + 2 }
+    }
+
     length = @rows[i][i].hypot(@rows[i][i + 1])
     (cos, sin) = (@rows[i][i] / length, @rows[i][i + 1] / length)
     for edit row in @rows[i..] {
@@ -52,6 +69,9 @@ pub fn Cholesky.remove(edit self, index: Int) {
 }
 
 fn solve_lower(rows: [List<F64>], edit values: [F64]) {
+  require values.size == rows.size
+  proved require is_triangle(rows)
+
   for i, row in rows {
     values[i] = (values[i] - math.dot(row[..i], values[..i])) / row[i]
   }
