@@ -1,8 +1,6 @@
 // Solves linear systems with a symmetric, positive definite matrix, from which unknowns can be
 // removed cheaply.
 
-must not panic
-
 import math
 import ./vectors { subtract_multiple }
 

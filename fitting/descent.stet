@@ -12,6 +12,9 @@ pub data Search { penalty: Penalty, tolerance: F64, sweeps_left: Int }
 
 // Changes the coefficients of the `candidates` until all of them are balanced.
 pub fn Search.descend(edit self, design: Design, candidates: [Int], edit coefficients: [F64]) {
+  require coefficients.size == design.columns.size
+  proved require design.has_columns(candidates)
+
   claim moves_only(candidates, old coefficients, coefficients)
 
   var residuals = residuals_of(design, coefficients)
@@ -40,6 +43,9 @@ fn Search.sweep(
   edit coefficients: [F64],
   edit residuals: [F64],
 ) -> Bool {
+  require coefficients.size == design.columns.size and residuals.size == design.height()
+  proved require design.has_columns(candidates)
+
   claim moves_only(candidates, old coefficients, coefficients)
 
   var has_moved = false
@@ -68,6 +74,10 @@ pub spec fn moves_only(candidates: [Int], before: [F64], after: [F64]) -> Bool {
 }
 
 pub fn residuals_of(design: Design, coefficients: [F64]) -> List<F64> {
+  require coefficients.size == design.columns.size
+
+  claim result.size == design.height()
+
   var residuals = design.outcomes.values
   for column, coefficient in coefficients {
     if coefficient == 0.0 { continue }

@@ -13,8 +13,14 @@ const rounding_noise = 2.0 * F64.epsilon()
 // zeros, with a spread of 1.
 pub data Standardized { values: List<F64>, mean: F64, spread: F64 }
 
-pub data Design { columns: List<Standardized>, is_required: List<Bool>, outcomes: Standardized }
-  where is_required.size == columns.size
+pub type Design {
+  pub readonly columns: List<Standardized>,
+  pub readonly is_required: List<Bool>,
+  pub readonly outcomes: Standardized,
+} where is_required.size == columns.size and outcomes.values.size > 0
+  claim every column in @columns { column.values.size == @outcomes.values.size }
+
+pub fn Design.height(self) -> Size { @outcomes.values.size }
 
 pub fn Design.new(rows: [List<F64>], outcomes: [F64], required: [Int]) -> Design {
   claim if succeeds { rows.size > 0 and result.columns.size == rows[0].size }
@@ -37,7 +43,15 @@ pub fn Design.new(rows: [List<F64>], outcomes: [F64], required: [Int]) -> Design
   }
 }
 
+pub spec fn Design.has_columns(self, columns: [Int]) -> Bool {
+  every column in columns { 0 <= column < @columns.size }
+}
+
 fn checked_width(rows: [List<F64>]) -> Size {
+  claim if succeeds {
+    rows.size > 0 and every row in rows { row.size == result }
+  }
+
   first = rows.first() else fail Problem.no_rows
   for row, values in rows {
     if values.size != first.size { fail Problem.ragged_row(row) }
@@ -60,6 +74,8 @@ fn check_outcomes(outcomes: [F64], row_count: Size) {
 }
 
 fn standardize(numbers: [F64]) -> Standardized {
+  claim if succeeds { result.values.size == numbers.size }
+
   // Scaling by a power of two loses no digits, and keeps huge and tiny numbers' squares in range.
   (_, exponent) = largest_magnitude(numbers).frexp()
   var values = numbers.map(number => number.ldexp(-exponent))

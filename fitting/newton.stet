@@ -14,6 +14,8 @@ const damping = 1e-12
 // Moves the coefficients that aren't zero to their joint minimum. One that reaches zero on the way
 // stays there, and the rest go on without it.
 pub fn jump(design: Design, penalty: Penalty, edit coefficients: [F64], edit residuals: [F64]) {
+  require coefficients.size == design.columns.size and residuals.size == design.height()
+
   claim every column in 0..coefficients.size {
     if (old coefficients)[column] == 0.0 { coefficients[column] == 0.0 }
   }
@@ -24,6 +26,7 @@ pub fn jump(design: Design, penalty: Penalty, edit coefficients: [F64], edit res
   var factor = curvature(design, penalty, active) else return
   loop {
     invariant every column in active { (old coefficients)[column] != 0.0 }
+    invariant design.has_columns(active) and factor.rows.size == active.size
     decreases active.size
 
     var direction = downhill(design, penalty, active, coefficients, residuals)
@@ -43,8 +46,11 @@ pub fn jump(design: Design, penalty: Penalty, edit coefficients: [F64], edit res
 }
 
 // About how many sweeps take as long as one jump.
-pub fn cost_in_sweeps(design: Design, candidate_count: Size) -> Int {
-  2 + candidate_count / 4 + candidate_count * candidate_count / (12 * design.outcomes.values.size)
+pub fn cost_in_sweeps(design: Design, candidate_count: Size) -> i128 {
+  claim result > 0
+
+  count = i128(candidate_count)
+  2 + count / 4 + count * count / (12 * design.height())
 }
 
 // How fast the objective falls as each active coefficient grows.
@@ -55,6 +61,11 @@ fn downhill(
   coefficients: [F64],
   residuals: [F64],
 ) -> List<F64> {
+  require coefficients.size == design.columns.size and residuals.size == design.height()
+  proved require design.has_columns(active)
+
+  claim result.size == active.size
+
   var rates = List<F64>()
   for column in active {
     pull = math.dot(design.columns[column].values, residuals)
@@ -65,6 +76,8 @@ fn downhill(
 }
 
 fn curvature(design: Design, penalty: Penalty, active: [Int]) -> Cholesky? {
+  require every column in active { 0 <= column < design.columns.size }
+
   Cholesky.of(active.size, (i, j) => {
     if i == j { return 1.0 + penalty.on(design, active[i]).ridge + damping }
     math.dot(design.columns[active[i]].values, design.columns[active[j]].values)
@@ -80,6 +93,11 @@ fn first_crossing(
   coefficients: [F64],
   direction: [F64],
 ) -> Crossing? {
+  require coefficients.size == design.columns.size and direction.size == active.size
+  proved require design.has_columns(active)
+
+  claim if result is some(crossing) { 0 <= crossing.position < active.size }
+
   var first: Crossing? = none
   for position, column in active {
     if design.is_required[column] { continue }  // With no penalty, its sign doesn't matter.

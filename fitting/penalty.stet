@@ -6,6 +6,8 @@ import ./design { Design }
 pub data Penalty { lasso: F64, ridge: F64 }
 
 pub fn Penalty.on(self, design: Design, column: Int) -> Penalty {
+  require 0 <= column < design.columns.size
+
   if design.is_required[column] { Penalty { lasso: 0.0, ridge: 0.0 } } else { self }
 }
 

@@ -1,6 +1,8 @@
 // Takes one step along a path. A cheap guess skips most columns, and a recheck of every column
 // decides whether the fit stands, so neither the guess nor the descent has to be trusted.
 
+must not panic
+
 import math
 import ./descent { Search, residuals_of }
 import ./design { Design }
@@ -18,7 +20,7 @@ pub data Solution {
   coefficients: List<F64>,
   pulls: List<F64>,
   screening: List<Screening>,
-}
+} where pulls.size == coefficients.size and screening.size == coefficients.size
 
 // No column, whether it was screened out or not, is pulled away from the coefficient that it has.
 pub spec fn is_optimal(
@@ -89,6 +91,8 @@ pub spec fn skips_only_unused(design: Design, coefficients: [F64], screening: [S
 // The sequential strong rule of Tibshirani et al. (2012). It supposes that a column's pull changes
 // no faster than the penalty does, which is usually true.
 fn screen(design: Design, previous: Solution, penalty: Penalty) -> List<Screening> {
+  require previous.coefficients.size == design.columns.size
+
   threshold = 2.0 * penalty.lasso - previous.penalty.lasso
   List.filled_by(design.columns.size, column => {
     is_in_use = design.is_required[column] or previous.coefficients[column] != 0.0
@@ -117,6 +121,9 @@ fn recheck(
   pulls: [F64],
   edit screening: [Screening],
 ) -> Bool {
+  require coefficients.size == design.columns.size
+  require pulls.size == coefficients.size and screening.size == coefficients.size
+
   claim result == every column in 0..coefficients.size {
     search.penalty.on(design, column)
       .is_balanced(coefficients[column], pulls[column], search.tolerance)
@@ -139,6 +146,8 @@ fn recheck(
 }
 
 fn pulls_at(design: Design, coefficients: [F64]) -> List<F64> {
+  require coefficients.size == design.columns.size
+
   residuals = residuals_of(design, coefficients)
   design.columns.map(column => math.dot(column.values, residuals))
 }
