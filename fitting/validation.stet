@@ -11,7 +11,7 @@ pub data Score {
   error: F64,  // The mean squared error over all the rows, each predicted without its fold.
   standard_error: F64,
   fold_errors: List<F64>,  // Each fold's mean squared error, from the lowest label to the highest.
-} where error >= 0.0 and standard_error >= 0.0
+} where 0.0 <= error <= F64.max_value() and 0.0 <= standard_error <= F64.max_value()
 
 // Some of the table's rows.
 data Subset { rows: List<List<F64>> = [], outcomes: List<F64> = [] }
@@ -82,8 +82,17 @@ fn pool(results: [FoldResult], step: Int, penalty: F64) -> Score {
 
   Score {
     penalty,
-    error,
-    standard_error: deviation / F64(results.size - 1).sqrt(),
+    error: checked_error(error),
+    standard_error: checked_error(deviation / F64(results.size - 1).sqrt()),
     fold_errors: results.map(fold => fold.errors[step]),
   }
+}
+
+// Pooling can overflow or underflow, even though each fold's error is in range.
+fn checked_error(error: F64) -> F64 {
+  if not (error == 0.0 or F64.smallest_normal() <= error <= F64.max_value()) {
+    fail Problem.out_of_range
+  }
+
+  error
 }

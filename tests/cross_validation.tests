@@ -87,3 +87,12 @@ test "penalties that are too close for a float to tell apart are fitted once" {
   for step in 1..penalties.size { expect penalties[step] < penalties[step - 1] }
   expect penalties.last() == penalties[0] * options.last_ratio
 }
+
+test "a pooled error that a float can't hold is a failure, though each fold's fits in one" {
+  no_columns = List.filled(20, List<F64>())
+  huge = List.filled_by(20, row => 1.2737417533445465e154 * if row % 2 == 0 { 1.0 } else { -1.0 })
+  expect cross_validate(no_columns, huge, in_turn(20, 20)) fails :out_of_range
+
+  tiny = [-1.1e-154, 0.0, 1.1e-154]
+  expect cross_validate(no_columns[..3], tiny, in_turn(3, 3)) fails :out_of_range
+}
