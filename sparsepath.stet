@@ -3,6 +3,9 @@
 
 pub module
 
+// This covers all of fitting/ too.
+must not panic
+
 import ./fitting/entries
 import ./fitting/fit
 import ./fitting/options as settings
@@ -29,6 +32,7 @@ pub type Mismatch = problem.Mismatch
 // outcome.
 pub fn trace_path(rows: [List<F64>], outcomes: [F64], options: Options = Options {}) -> FitPath
     fails Problem {
+  claim terminates
   claim if succeeds { path.is_sound(result, options.required, rows[0].size) }
 
   path.trace_path(rows, outcomes, options)
@@ -42,6 +46,7 @@ pub fn cross_validate(
   folds: [Int],
   options: Options = Options {},
 ) -> Selection fails Problem {
+  claim terminates
   claim if succeeds { path.is_sound(result.path, options.required, rows[0].size) }
   claim if succeeds { selection.is_best(result.scores, result.best) }
   claim if succeeds {

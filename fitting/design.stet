@@ -23,7 +23,8 @@ pub type Design {
 pub fn Design.height(self) -> Size { @outcomes.values.size }
 
 pub fn Design.new(rows: [List<F64>], outcomes: [F64], required: [Int]) -> Design {
-  claim if succeeds { rows.size > 0 and result.columns.size == rows[0].size }
+  claim if succeeds { rows.size > 0 and outcomes.size == rows.size }
+  claim if succeeds { result.columns.size == rows[0].size }
   claim if succeeds {
     every column in required {
       0 <= column < result.columns.size and result.is_required[column]

@@ -34,6 +34,8 @@ spec fn is_first_step(fits: [Fit], column: Int, step: Int) -> Bool {
 }
 
 pub fn entry_order(design: Design, fits: [Fit]) -> List<Entry> {
+  require every fit in fits { fit.coefficients.size == design.columns.size }
+
   claim is_entry_order(result, fits, design.columns.size)
 
   var entries = List<Entry>()
@@ -56,6 +58,8 @@ pub fn entry_order(design: Design, fits: [Fit]) -> List<Entry> {
 // Required columns were there from the start. Of the others that entered since the last step, the
 // one whose effect has grown most probably came first.
 fn head_start(design: Design, fit: Fit, column: Int) -> F64 {
+  require 0 <= column < design.columns.size and fit.coefficients.size == design.columns.size
+
   if design.is_required[column] { return F64.infinity() }
   fit.coefficients[column].abs() * design.columns[column].spread
 }

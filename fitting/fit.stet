@@ -13,6 +13,8 @@ pub data Fit {
 }
 
 internal fn Fit.of(design: Design, solution: Solution, penalty: F64) -> Fit {
+  require solution.coefficients.size == design.columns.size
+
   claim if succeeds { result.screening == solution.screening }
   claim if succeeds { has_same_zeros(solution.coefficients, result.coefficients) }
 

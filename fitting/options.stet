@@ -24,6 +24,8 @@ pub data Options {
 }
 
 internal fn Options.validate(self) {
+  claim if succeeds and @penalties is some(given) { not given.is_empty() }
+
   demand(0.0 < @lasso_share <= 1.0, "lasso_share", "above 0 and at most 1")
   demand(@steps >= 1, "steps", "at least 1")
   demand(0.0 < @last_ratio < 1.0, "last_ratio", "above 0 and below 1")

@@ -21,13 +21,17 @@ pub spec fn is_sound(path: FitPath, required: [Int], width: Int) -> Bool {
 
 pub fn trace_path(rows: [List<F64>], outcomes: [F64], options: Options) -> FitPath {
   claim if succeeds { is_sound(result, options.required, rows[0].size) }
+  claim if succeeds { outcomes.size == rows.size and not result.fits.is_empty() }
+  claim if succeeds and options.penalties is some(given) { result.fits.size == given.size }
 
   options.validate()
   design = Design.new(rows, outcomes, options.required)
 
   var solution = required_only(design, options), fits = List<Fit>()
   penalties = options.penalties else automatic_penalties(design, solution.penalty.lasso, options)
-  for penalty in penalties {
+  for step, penalty in penalties {
+    invariant fits.size == step
+
     scaled = standardized_penalty(design, penalty, options.lasso_share)
     solution = solve(design, solution, scaled, options.tolerance, options.max_sweeps)
     fits.push(Fit.of(design, solution, penalty))
@@ -48,6 +52,8 @@ fn required_only(design: Design, options: Options) -> Solution {
 }
 
 fn automatic_penalties(design: Design, strongest_pull: F64, options: Options) -> List<F64> {
+  claim if succeeds { not result.is_empty() }
+
   // If no column would ever enter, every penalty gives the same fit.
   if strongest_pull <= options.tolerance { return [0.0] }
 

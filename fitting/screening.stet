@@ -1,8 +1,6 @@
 // Takes one step along a path. A cheap guess skips most columns, and a recheck of every column
 // decides whether the fit stands, so neither the guess nor the descent has to be trusted.
 
-must not panic
-
 import math
 import ./descent { Search, residuals_of }
 import ./design { Design }

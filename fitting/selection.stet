@@ -9,9 +9,11 @@ pub data Selection {
   scores: List<Score>,  // One for each step of the path.
   best: Int,  // The step with the lowest error.
   recommended: Int,  // The step with the strongest penalty within one standard error of the best.
-}
+} where 0 <= recommended < path.fits.size
 
 pub fn select(take path: FitPath, take scores: List<Score>) -> Selection {
+  require scores.size == path.fits.size and not scores.is_empty()
+
   best = best_step(scores)
   recommended = recommended_step(scores, best)
   Selection { path, scores, best, recommended }
@@ -32,12 +34,16 @@ pub spec fn is_recommended(scores: [Score], best: Score, step: Int) -> Bool {
 }
 
 fn best_step(scores: [Score]) -> Int {
+  require not scores.is_empty()
+
   claim is_best(scores, result)
 
   scores.find_min_by(score => score.error) else panic("a path has at least one step")
 }
 
 fn recommended_step(scores: [Score], best: Int) -> Int {
+  require 0 <= best < scores.size
+
   claim is_recommended(scores, scores[best], result)
 
   limit = scores[best].error + scores[best].standard_error

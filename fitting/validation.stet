@@ -15,6 +15,12 @@ pub data Score {
 
 // Some of the table's rows.
 data Subset { rows: List<List<F64>> = [], outcomes: List<F64> = [] }
+  where outcomes.size == rows.size
+
+fn Subset.add(edit self, take row: List<F64>, outcome: F64) {
+  @rows.push(row)
+  @outcomes.push(outcome)
+}
 
 // `share` is the fold's share of the rows, and `errors` has an item for each penalty.
 data FoldResult { share: F64, errors: List<F64> }
@@ -26,6 +32,8 @@ pub fn score_penalties(
   penalties: [F64],
   options: Options,
 ) -> List<Score> {
+  require outcomes.size == rows.size
+
   // Every fold takes the same penalties, so that their errors can be compared step by step.
   fold_options = Options { ..options, penalties: copy penalties }
 
@@ -52,11 +60,12 @@ fn fold_labels(folds: [Int], row_count: Size) -> List<Int> {
 }
 
 fn split(rows: [List<F64>], outcomes: [F64], folds: [Int], label: Int) -> (Subset, Subset) {
+  require outcomes.size == rows.size and folds.size == rows.size
+
   var training = Subset {}, held_out = Subset {}
   for at, fold in folds {
     edit subset = if fold == label { held_out } else { training }
-    subset.rows.push(rows[at])
-    subset.outcomes.push(outcomes[at])
+    subset.add(rows[at], outcomes[at])
   }
 
   (training, held_out)
@@ -72,6 +81,8 @@ fn mean_squared_error(fit: Fit, subset: Subset) -> F64 {
 }
 
 fn pool(results: [FoldResult], step: Int, penalty: F64) -> Score {
+  proved require every fold in results { 0 <= step < fold.errors.size }
+
   error = results.sum(fold => fold.share * fold.errors[step])
 
   // The errors are squares already, and hypot doesn't overflow as squaring them again could.
