@@ -34,6 +34,7 @@ pub fn trace_path(rows: [List<F64>], outcomes: [F64], options: Options = Options
     fails Problem {
   claim terminates
   claim if succeeds { path.is_sound(result, options.required, rows[0].size) }
+  claim if succeeds { path.has_right_penalties(result, options) }
 
   path.trace_path(rows, outcomes, options)
 }
@@ -48,6 +49,8 @@ pub fn cross_validate(
 ) -> Selection fails Problem {
   claim terminates
   claim if succeeds { path.is_sound(result.path, options.required, rows[0].size) }
+  claim if succeeds { path.has_right_penalties(result.path, options) }
+  claim if succeeds { selection.scores_each_fit(result.scores, result.path) }
   claim if succeeds { selection.is_best(result.scores, result.best) }
   claim if succeeds {
     selection.is_recommended(result.scores, result.scores[result.best], result.recommended)

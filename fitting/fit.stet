@@ -15,7 +15,10 @@ pub data Fit {
 internal fn Fit.of(design: Design, solution: Solution, penalty: F64) -> Fit {
   require solution.coefficients.size == design.columns.size
 
-  claim if succeeds { result.screening == solution.screening }
+  claim if succeeds {
+    result.screening == solution.screening and identical(result.penalty, penalty)
+  }
+
   claim if succeeds { has_same_zeros(solution.coefficients, result.coefficients) }
 
   var coefficients = List.filled(solution.coefficients.size, 0.0), intercept = design.outcomes.mean

@@ -23,8 +23,15 @@ pub data Options {
   max_sweeps: Int = 100_000,
 }
 
+// There's at least one penalty, and each is a usable number that's below the one before it.
+pub spec fn are_falling(penalties: [F64]) -> Bool {
+  not penalties.is_empty()
+    and every penalty in penalties { penalty.is_finite() and penalty >= 0.0 }
+    and every step in 1..penalties.size { penalties[step] < penalties[step - 1] }
+}
+
 internal fn Options.validate(self) {
-  claim if succeeds and @penalties is some(given) { not given.is_empty() }
+  claim if succeeds and @penalties is some(given) { are_falling(given) }
 
   demand(0.0 < @lasso_share <= 1.0, "lasso_share", "above 0 and at most 1")
   demand(@steps >= 1, "steps", "at least 1")

@@ -3,9 +3,9 @@
 import ./design { Design }
 import ./entries { Entry, entry_order, is_entry_order }
 import ./fit { Fit, is_screened_safely }
-import ./options { Options }
+import ./options { Options, are_falling }
 import ./penalty { Penalty }
-import ./problem { in_range }
+import ./problem { positive_in_range }
 import ./screening { Solution, solve }
 import ./vectors { largest_magnitude }
 
@@ -19,10 +19,21 @@ pub spec fn is_sound(path: FitPath, required: [Int], width: Int) -> Bool {
     and every fit in path.fits { is_screened_safely(fit, required, width) }
 }
 
+// The penalties fall from step to step, and if the caller gave any, they're exactly those.
+pub spec fn has_right_penalties(path: FitPath, options: Options) -> Bool {
+  penalties = path.fits.map(fit => fit.penalty)
+  are_falling(penalties)
+    and if options.penalties is some(given) {
+      identical(penalties, given)
+    } else {
+      penalties.size <= options.steps
+    }
+}
+
 pub fn trace_path(rows: [List<F64>], outcomes: [F64], options: Options) -> FitPath {
   claim if succeeds { is_sound(result, options.required, rows[0].size) }
-  claim if succeeds { outcomes.size == rows.size and not result.fits.is_empty() }
-  claim if succeeds and options.penalties is some(given) { result.fits.size == given.size }
+  claim if succeeds { has_right_penalties(result, options) }
+  claim if succeeds { outcomes.size == rows.size }
 
   options.validate()
   design = Design.new(rows, outcomes, options.required)
@@ -30,7 +41,7 @@ pub fn trace_path(rows: [List<F64>], outcomes: [F64], options: Options) -> FitPa
   var solution = required_only(design, options), fits = List<Fit>()
   penalties = options.penalties else automatic_penalties(design, solution.penalty.lasso, options)
   for step, penalty in penalties {
-    invariant fits.size == step
+    invariant identical(fits.map(fit => fit.penalty), penalties[..step])
 
     scaled = standardized_penalty(design, penalty, options.lasso_share)
     solution = solve(design, solution, scaled, options.tolerance, options.max_sweeps)
@@ -52,15 +63,15 @@ fn required_only(design: Design, options: Options) -> Solution {
 }
 
 fn automatic_penalties(design: Design, strongest_pull: F64, options: Options) -> List<F64> {
-  claim if succeeds { not result.is_empty() }
+  claim if succeeds { are_falling(result) and result.size <= max(options.steps, 1) }
 
   // If no column would ever enter, every penalty gives the same fit.
   if strongest_pull <= options.tolerance { return [0.0] }
 
   first = strongest_pull * design.outcomes.spread / options.lasso_share
-  var penalties: List<F64> = [in_range(first)]
+  var penalties: List<F64> = [positive_in_range(first)]
   for step in 1..options.steps {
-    penalty = in_range(first * options.last_ratio.pow(F64(step) / F64(options.steps - 1)))
+    penalty = positive_in_range(first * options.last_ratio.pow(F64(step) / F64(options.steps - 1)))
 
     // With a ratio very near 1, several steps round to the same penalty.
     if penalty < penalties[penalties.size - 1] { penalties.push(penalty) }

@@ -42,3 +42,9 @@ pub fn in_range(number: F64) -> F64 {
   if not (F64.smallest_normal() <= number.abs() <= F64.max_value()) { fail Problem.out_of_range }
   number
 }
+
+// The same, for a result that can only be positive.
+pub fn positive_in_range(number: F64) -> F64 {
+  if number < 0.0 { fail Problem.out_of_range }
+  in_range(number)
+}

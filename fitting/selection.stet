@@ -22,8 +22,16 @@ pub fn select(take path: FitPath, take scores: List<Score>) -> Selection {
 // The simplest model that does about as well as the best.
 pub fn Selection.model(self) -> read Fit { @path.fits[@recommended] }
 
+pub spec fn scores_each_fit(scores: [Score], path: FitPath) -> Bool {
+  scores.size == path.fits.size
+    and every step, score in scores { identical(score.penalty, path.fits[step].penalty) }
+}
+
+// No step has a lower error, and no earlier step has the same one.
 pub spec fn is_best(scores: [Score], best: Int) -> Bool {
-  0 <= best < scores.size and every score in scores { scores[best].error <= score.error }
+  0 <= best < scores.size
+    and every score in scores { scores[best].error <= score.error }
+    and every earlier in 0..best { scores[best].error < scores[earlier].error }
 }
 
 pub spec fn is_recommended(scores: [Score], best: Score, step: Int) -> Bool {

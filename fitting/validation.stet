@@ -4,7 +4,7 @@ import math
 import ./fit { Fit }
 import ./options { Options }
 import ./path { trace_path }
-import ./problem { Mismatch, Problem, in_range }
+import ./problem { Mismatch, Problem, in_range, positive_in_range }
 
 pub data Score {
   penalty: F64,
@@ -34,18 +34,40 @@ pub fn score_penalties(
 ) -> List<Score> {
   require outcomes.size == rows.size
 
-  // Every fold takes the same penalties, so that their errors can be compared step by step.
-  fold_options = Options { ..options, penalties: copy penalties }
+  claim if succeeds { identical(result.map(score => score.penalty), penalties) }
 
   var results = List<FoldResult>()
   for label in fold_labels(folds, rows.size) {
-    (training, held_out) = split(rows, outcomes, folds, label)
-    path = trace_path(training.rows, training.outcomes, fold_options)
-    errors = path.fits.map(fit => mean_squared_error(fit, held_out))
-    results.push(FoldResult { share: F64(held_out.rows.size) / F64(rows.size), errors })
+    invariant every fold in results { fold.errors.size == penalties.size }
+
+    results.push(score_fold(rows, outcomes, folds, label, penalties, options))
   }
 
-  List.filled_by(penalties.size, step => pool(results, step, penalties[step]))
+  var scores = List<Score>()
+  for step, penalty in penalties { scores.push(pool(results, step, penalty)) }
+  scores
+}
+
+// Fits a path without one fold's rows, and tries each of its fits on them.
+fn score_fold(
+  rows: [List<F64>],
+  outcomes: [F64],
+  folds: [Int],
+  label: Int,
+  penalties: [F64],
+  options: Options,
+) -> FoldResult {
+  require outcomes.size == rows.size and folds.size == rows.size
+
+  claim if succeeds { result.errors.size == penalties.size }
+
+  // Every fold takes the same penalties, so that their errors can be compared step by step.
+  fold_options = Options { ..options, penalties: copy penalties }
+
+  (training, held_out) = split(rows, outcomes, folds, label)
+  path = trace_path(training.rows, training.outcomes, fold_options)
+  errors = path.fits.map(fit => mean_squared_error(fit, held_out))
+  FoldResult { share: F64(held_out.rows.size) / F64(rows.size), errors }
 }
 
 fn fold_labels(folds: [Int], row_count: Size) -> List<Int> {
@@ -83,6 +105,8 @@ fn mean_squared_error(fit: Fit, subset: Subset) -> F64 {
 fn pool(results: [FoldResult], step: Int, penalty: F64) -> Score {
   proved require every fold in results { 0 <= step < fold.errors.size }
 
+  claim if succeeds { identical(result.penalty, penalty) }
+
   error = results.sum(fold => fold.share * fold.errors[step])
 
   // The errors are squares already, and hypot doesn't overflow as squaring them again could.
@@ -101,9 +125,5 @@ fn pool(results: [FoldResult], step: Int, penalty: F64) -> Score {
 
 // Pooling can overflow or underflow, even though each fold's error is in range.
 fn checked_error(error: F64) -> F64 {
-  if not (error == 0.0 or F64.smallest_normal() <= error <= F64.max_value()) {
-    fail Problem.out_of_range
-  }
-
-  error
+  if error == 0.0 { 0.0 } else { positive_in_range(error) }
 }
