@@ -6,6 +6,7 @@ pub module
 // This covers all of fitting/ too.
 must not panic
 
+import ./fitting/design { Design }
 import ./fitting/entries
 import ./fitting/fit
 import ./fitting/options as settings
@@ -35,6 +36,15 @@ pub fn trace_path(rows: [List<F64>], outcomes: [F64], options: Options = Options
   claim terminates
   claim if succeeds { path.is_sound(result, options.required, rows[0].size) }
   claim if succeeds { path.has_right_penalties(result, options) }
+  claim if succeeds {
+    every fit in result.fits {
+      path.is_rechecked(fit, Design.new(rows, outcomes, options.required), options)
+    }
+  }
+
+  claim before screening.solve(_, _, _, tolerance, max_sweeps) {
+    identical(tolerance, options.tolerance) and max_sweeps == options.max_sweeps
+  }
 
   path.trace_path(rows, outcomes, options)
 }
@@ -50,6 +60,16 @@ pub fn cross_validate(
   claim terminates
   claim if succeeds { path.is_sound(result.path, options.required, rows[0].size) }
   claim if succeeds { path.has_right_penalties(result.path, options) }
+  claim if succeeds {
+    every fit in result.path.fits {
+      path.is_rechecked(fit, Design.new(rows, outcomes, options.required), options)
+    }
+  }
+
+  claim before screening.solve(_, _, _, tolerance, max_sweeps) {
+    identical(tolerance, options.tolerance) and max_sweeps == options.max_sweeps
+  }
+
   claim if succeeds { selection.scores_each_fit(result.scores, result.path) }
   claim if succeeds { selection.is_best(result.scores, result.best) }
   claim if succeeds {

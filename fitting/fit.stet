@@ -19,7 +19,9 @@ internal fn Fit.of(design: Design, solution: Solution, penalty: F64) -> Fit {
     result.screening == solution.screening and identical(result.penalty, penalty)
   }
 
-  claim if succeeds { has_same_zeros(solution.coefficients, result.coefficients) }
+  claim if succeeds {
+    is_converted(design, solution.coefficients, result.coefficients)
+  }
 
   var coefficients = List.filled(solution.coefficients.size, 0.0), intercept = design.outcomes.mean
   for column, standardized in solution.coefficients {
@@ -34,15 +36,19 @@ internal fn Fit.of(design: Design, solution: Solution, penalty: F64) -> Fit {
   Fit { penalty, intercept, coefficients, screening: solution.screening }
 }
 
-// The change of units neither adds a predictor nor loses one, and a zero is never -0.
-spec fn has_same_zeros(standardized: [F64], converted: [F64]) -> Bool {
-  converted.size == standardized.size and every column in 0..converted.size {
-    if standardized[column] == 0.0 {
-      identical(converted[column], 0.0)
-    } else {
-      converted[column] != 0.0
+// Each coefficient is just rescaled. That neither adds a predictor nor loses one, and a zero is
+// never -0.
+pub spec fn is_converted(design: Design, standardized: [F64], converted: [F64]) -> Bool {
+  standardized.size == design.columns.size
+    and converted.size == standardized.size
+    and every column in 0..converted.size {
+      if standardized[column] == 0.0 {
+        identical(converted[column], 0.0)
+      } else {
+        scale = design.outcomes.spread / design.columns[column].spread
+        converted[column] != 0.0 and identical(converted[column], standardized[column] * scale)
+      }
     }
-  }
 }
 
 // No required column was screened out, and a column that stayed out has a coefficient of zero.

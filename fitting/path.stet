@@ -2,11 +2,11 @@
 
 import ./design { Design }
 import ./entries { Entry, entry_order, is_entry_order }
-import ./fit { Fit, is_screened_safely }
+import ./fit { Fit, is_converted, is_screened_safely }
 import ./options { Options, are_falling }
 import ./penalty { Penalty }
 import ./problem { positive_in_range }
-import ./screening { Solution, solve }
+import ./screening { Solution, is_optimal, solve }
 import ./vectors { largest_magnitude }
 
 pub data FitPath {
@@ -30,10 +30,25 @@ pub spec fn has_right_penalties(path: FitPath, options: Options) -> Bool {
     }
 }
 
+// The fit is a change of units of coefficients that pass the recheck of every column, at the fit's
+// own penalty, and with these options' lasso share and tolerance.
+pub spec fn is_rechecked(fit: Fit, design: Design, options: Options) -> Bool {
+  penalty = standardized_penalty(design, fit.penalty, options.lasso_share)
+  any standardized: List<F64> {
+    is_converted(design, standardized, fit.coefficients)
+      and is_optimal(design, standardized, penalty, options.tolerance)
+  }
+}
+
 pub fn trace_path(rows: [List<F64>], outcomes: [F64], options: Options) -> FitPath {
   claim if succeeds { is_sound(result, options.required, rows[0].size) }
   claim if succeeds { has_right_penalties(result, options) }
   claim if succeeds { outcomes.size == rows.size }
+  claim if succeeds {
+    every fit in result.fits {
+      is_rechecked(fit, Design.new(rows, outcomes, options.required), options)
+    }
+  }
 
   options.validate()
   design = Design.new(rows, outcomes, options.required)
@@ -42,6 +57,7 @@ pub fn trace_path(rows: [List<F64>], outcomes: [F64], options: Options) -> FitPa
   penalties = options.penalties else automatic_penalties(design, solution.penalty.lasso, options)
   for step, penalty in penalties {
     invariant identical(fits.map(fit => fit.penalty), penalties[..step])
+    invariant every fit in fits { is_rechecked(fit, design, options) }
 
     scaled = standardized_penalty(design, penalty, options.lasso_share)
     solution = solve(design, solution, scaled, options.tolerance, options.max_sweeps)
