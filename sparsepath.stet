@@ -71,6 +71,12 @@ pub fn cross_validate(
   }
 
   claim if succeeds { selection.scores_each_fit(result.scores, result.path) }
+  claim if succeeds {
+    penalties = result.path.penalties()
+    inputs = validation.Inputs { rows, outcomes, folds, penalties, options }
+    validation.is_cross_validated(result.scores, inputs)
+  }
+
   claim if succeeds { selection.is_best(result.scores, result.best) }
   claim if succeeds {
     selection.is_recommended(result.scores, result.scores[result.best], result.recommended)

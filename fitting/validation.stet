@@ -25,6 +25,60 @@ fn Subset.add(edit self, take row: List<F64>, outcome: F64) {
 // `share` is the fold's share of the rows, and `errors` has an item for each penalty.
 data FoldResult { share: F64, errors: List<F64> }
 
+// What a cross-validation is given, gathered for its claims.
+pub spec data Inputs {
+  rows: List<List<F64>>,
+  outcomes: List<F64>,
+  folds: List<Int>,
+  penalties: List<F64>,
+  options: Options,
+}
+
+// Each score has an error for each fold, from the lowest label to the highest.
+pub spec fn is_cross_validated(scores: [Score], inputs: Inputs) -> Bool {
+  labels = inputs.folds.sorted().deduped()
+  every step, score in scores {
+    score.fold_errors.size == labels.size and every fold, label in labels {
+      is_held_out_error(score.fold_errors[fold], inputs, label, step)
+    }
+  }
+}
+
+// The error was measured on exactly the rows that have the label. Its model is that step of a path
+// that was traced from exactly the other rows, with the given penalties and options.
+spec fn is_held_out_error(error: F64, inputs: Inputs, label: Int, step: Int) -> Bool {
+  opaque
+
+  any training: Subset, held_out: Subset, options: Options {
+    holds_rows(training, outside(inputs.folds, label), inputs.rows, inputs.outcomes)
+      and holds_rows(held_out, inside(inputs.folds, label), inputs.rows, inputs.outcomes)
+      and options.penalties is some(given)
+      and identical(given, inputs.penalties)
+      and identical(options, Options { ..inputs.options, penalties: options.penalties })
+      and trace_path(training.rows, training.outcomes, options) returns path
+      and 0 <= step < path.fits.size
+      and mean_squared_error(path.fits[step], held_out) returns measured
+      and identical(error, measured)
+  }
+}
+
+spec fn inside(folds: [Int], label: Int) -> [Int] {
+  range_list(0, folds.size).filter(row => folds[row] == label)
+}
+
+spec fn outside(folds: [Int], label: Int) -> [Int] {
+  range_list(0, folds.size).filter(row => folds[row] != label)
+}
+
+// The subset is the rows at these positions, each with its own outcome.
+spec fn holds_rows(subset: Subset, positions: [Int], rows: [List<F64>], outcomes: [F64]) -> Bool {
+  subset.rows.size == positions.size and every index, at in positions {
+    0 <= at < min(rows.size, outcomes.size)
+      and identical(subset.rows[index], rows[at])
+      and identical(subset.outcomes[index], outcomes[at])
+  }
+}
+
 pub fn score_penalties(
   rows: [List<F64>],
   outcomes: [F64],
@@ -34,17 +88,31 @@ pub fn score_penalties(
 ) -> List<Score> {
   require outcomes.size == rows.size
 
-  claim if succeeds { identical(result.map(score => score.penalty), penalties) }
+  spec inputs = Inputs { rows, outcomes, folds, penalties, options }
 
+  claim if succeeds { identical(result.map(score => score.penalty), penalties) }
+  claim if succeeds { is_cross_validated(result, inputs) }
+
+  labels = fold_labels(folds, rows.size)
   var results = List<FoldResult>()
-  for label in fold_labels(folds, rows.size) {
+  for done, label in labels {
+    invariant results.size == done
     invariant every fold in results { fold.errors.size == penalties.size }
+    invariant every fold, scored in results {
+      every step, error in scored.errors { is_held_out_error(error, inputs, labels[fold], step) }
+    }
 
     results.push(score_fold(rows, outcomes, folds, label, penalties, options))
   }
 
   var scores = List<Score>()
-  for step, penalty in penalties { scores.push(pool(results, step, penalty)) }
+  for step, penalty in penalties {
+    invariant identical(scores.map(score => score.penalty), penalties[..step])
+    invariant is_cross_validated(scores, inputs)
+
+    scores.push(pool(results, step, penalty))
+  }
+
   scores
 }
 
@@ -59,7 +127,12 @@ fn score_fold(
 ) -> FoldResult {
   require outcomes.size == rows.size and folds.size == rows.size
 
+  spec inputs = Inputs { rows, outcomes, folds, penalties, options }
+
   claim if succeeds { result.errors.size == penalties.size }
+  claim if succeeds {
+    every step, error in result.errors { is_held_out_error(error, inputs, label, step) }
+  }
 
   // Every fold takes the same penalties, so that their errors can be compared step by step.
   fold_options = Options { ..options, penalties: copy penalties }
@@ -71,6 +144,10 @@ fn score_fold(
 }
 
 fn fold_labels(folds: [Int], row_count: Size) -> List<Int> {
+  claim if succeeds {
+    folds.size == row_count and result == folds.sorted().deduped()
+  }
+
   if folds.size != row_count {
     fail Problem.fold_count(Mismatch { expected: row_count, found: folds.size })
   }
@@ -84,8 +161,14 @@ fn fold_labels(folds: [Int], row_count: Size) -> List<Int> {
 fn split(rows: [List<F64>], outcomes: [F64], folds: [Int], label: Int) -> (Subset, Subset) {
   require outcomes.size == rows.size and folds.size == rows.size
 
+  claim holds_rows(result.0, outside(folds, label), rows, outcomes)
+  claim holds_rows(result.1, inside(folds, label), rows, outcomes)
+
   var training = Subset {}, held_out = Subset {}
   for at, fold in folds {
+    invariant holds_rows(training, outside(folds[..at], label), rows, outcomes)
+    invariant holds_rows(held_out, inside(folds[..at], label), rows, outcomes)
+
     edit subset = if fold == label { held_out } else { training }
     subset.add(rows[at], outcomes[at])
   }
@@ -106,6 +189,9 @@ fn pool(results: [FoldResult], step: Int, penalty: F64) -> Score {
   proved require every fold in results { 0 <= step < fold.errors.size }
 
   claim if succeeds { identical(result.penalty, penalty) }
+  claim if succeeds {
+    identical(result.fold_errors, results.map(fold => fold.errors[step]))
+  }
 
   error = results.sum(fold => fold.share * fold.errors[step])
 
