@@ -6,7 +6,6 @@ pub module
 // This covers all of fitting/ too.
 must not panic
 
-import ./fitting/design { Design }
 import ./fitting/entries
 import ./fitting/fit
 import ./fitting/options as settings
@@ -34,13 +33,12 @@ pub type Mismatch = problem.Mismatch
 pub fn trace_path(rows: [List<F64>], outcomes: [F64], options: Options = Options {}) -> FitPath
     fails Problem {
   claim terminates
+  spec is_good = path.is_good_input(rows, outcomes, options)
+  claim if succeeds { is_good }
+  claim if is_good { succeeds or fails :not_converged | :out_of_range }
   claim if succeeds { path.is_sound(result, options.required, rows[0].size) }
   claim if succeeds { path.has_right_penalties(result, options) }
-  claim if succeeds {
-    every fit in result.fits {
-      path.is_rechecked(fit, Design.new(rows, outcomes, options.required), options)
-    }
-  }
+  claim if succeeds { path.are_rechecked(result.fits, rows, outcomes, options) }
 
   claim before screening.solve(_, _, _, tolerance, max_sweeps) {
     identical(tolerance, options.tolerance) and max_sweeps == options.max_sweeps
@@ -58,12 +56,14 @@ pub fn cross_validate(
   options: Options = Options {},
 ) -> Selection fails Problem {
   claim terminates
+  spec is_good =
+    path.is_good_input(rows, outcomes, options) and validation.are_good_folds(folds, rows.size)
+  claim if succeeds { is_good }
+  claim if is_good { succeeds or fails :not_converged | :out_of_range }
   claim if succeeds { path.is_sound(result.path, options.required, rows[0].size) }
   claim if succeeds { path.has_right_penalties(result.path, options) }
   claim if succeeds {
-    every fit in result.path.fits {
-      path.is_rechecked(fit, Design.new(rows, outcomes, options.required), options)
-    }
+    path.are_rechecked(result.path.fits, rows, outcomes, options)
   }
 
   claim before screening.solve(_, _, _, tolerance, max_sweeps) {

@@ -15,6 +15,7 @@ pub fn Search.descend(edit self, design: Design, candidates: [Int], edit coeffic
   require coefficients.size == design.columns.size
   proved require design.has_columns(candidates)
 
+  claim succeeds or fails :not_converged
   claim moves_only(candidates, old coefficients, coefficients)
 
   var residuals = residuals_of(design, coefficients)

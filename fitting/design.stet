@@ -22,8 +22,23 @@ pub type Design {
 
 pub fn Design.height(self) -> Size { @outcomes.values.size }
 
+// The table is a rectangle of finite numbers, with a finite outcome for each row, and it has each
+// required column.
+pub spec fn is_good_table(rows: [List<F64>], outcomes: [F64], required: [Int]) -> Bool {
+  rows.size > 0
+    and outcomes.size == rows.size
+    and every row in rows { row.size == rows[0].size and are_finite(row) }
+    and are_finite(outcomes)
+    and every column in required { 0 <= column < rows[0].size }
+}
+
+pub spec fn are_finite(numbers: [F64]) -> Bool {
+  every number in numbers { number.is_finite() }
+}
+
 pub fn Design.new(rows: [List<F64>], outcomes: [F64], required: [Int]) -> Design {
-  claim if succeeds { rows.size > 0 and outcomes.size == rows.size }
+  claim if succeeds { is_good_table(rows, outcomes, required) }
+  claim if is_good_table(rows, outcomes, required) { succeeds or fails :out_of_range }
   claim if succeeds { result.columns.size == rows[0].size }
   claim if succeeds {
     every column in required {
@@ -49,9 +64,9 @@ pub spec fn Design.has_columns(self, columns: [Int]) -> Bool {
 }
 
 fn checked_width(rows: [List<F64>]) -> Size {
-  claim if succeeds {
-    rows.size > 0 and every row in rows { row.size == result }
-  }
+  claim succeeds
+    == (rows.size > 0 and every row in rows { row.size == rows[0].size and are_finite(row) })
+  claim if succeeds { result == rows[0].size }
 
   first = rows.first() else fail Problem.no_rows
   for row, values in rows {
@@ -76,6 +91,7 @@ fn check_outcomes(outcomes: [F64], row_count: Size) {
 
 fn standardize(numbers: [F64]) -> Standardized {
   claim if succeeds { result.values.size == numbers.size }
+  claim succeeds or fails :out_of_range
 
   // Scaling by a power of two loses no digits, and keeps huge and tiny numbers' squares in range.
   (_, exponent) = largest_magnitude(numbers).frexp()

@@ -1,6 +1,6 @@
 // One fitted model, in the caller's own units.
 
-import ./design { Design }
+import ./design { Design, are_finite }
 import ./problem { Cell, Mismatch, Problem, in_range }
 import ./screening { Screening, Solution }
 import ./vectors { nonzero_positions }
@@ -15,6 +15,7 @@ pub data Fit {
 internal fn Fit.of(design: Design, solution: Solution, penalty: F64) -> Fit {
   require solution.coefficients.size == design.columns.size
 
+  claim succeeds or fails :out_of_range
   claim if succeeds {
     result.screening == solution.screening and identical(result.penalty, penalty)
   }
@@ -67,6 +68,9 @@ pub fn Fit.predictors(self) -> List<Int> { nonzero_positions(@coefficients) }
 // Predicts the outcome of a row that's as wide as the table. Columns that the model leaves out
 // aren't read, so they may hold anything, even NaN.
 pub fn Fit.predict(self, row: [F64]) -> F64 fails Problem {
+  claim if succeeds { row.size == @coefficients.size and result.is_finite() }
+  claim if row.size == @coefficients.size and are_finite(row) { succeeds or fails :out_of_range }
+
   if row.size != @coefficients.size {
     fail Problem.row_width(Mismatch { expected: @coefficients.size, found: row.size })
   }

@@ -30,8 +30,17 @@ pub spec fn are_falling(penalties: [F64]) -> Bool {
     and every step in 1..penalties.size { penalties[step] < penalties[step - 1] }
 }
 
+pub spec fn are_good_options(options: Options) -> Bool {
+  0.0 < options.lasso_share <= 1.0
+    and 0.0 < options.last_ratio < 1.0
+    and 0.0 < options.tolerance < 1.0
+    and options.steps >= 1
+    and options.max_sweeps >= 1
+    and if options.penalties is some(given) { are_falling(given) }
+}
+
 internal fn Options.validate(self) {
-  claim if succeeds and @penalties is some(given) { are_falling(given) }
+  claim succeeds == are_good_options(self)
 
   demand(0.0 < @lasso_share <= 1.0, "lasso_share", "above 0 and at most 1")
   demand(@steps >= 1, "steps", "at least 1")

@@ -1,9 +1,9 @@
 // Chooses the penalties, and fits them in turn, each starting from the one before.
 
-import ./design { Design }
+import ./design { Design, is_good_table }
 import ./entries { Entry, entry_order, is_entry_order }
 import ./fit { Fit, is_converted, is_screened_safely }
-import ./options { Options, are_falling }
+import ./options { Options, are_falling, are_good_options }
 import ./penalty { Penalty }
 import ./problem { positive_in_range }
 import ./screening { Solution, is_optimal, solve }
@@ -30,9 +30,21 @@ pub spec fn has_right_penalties(path: FitPath, options: Options) -> Bool {
     }
 }
 
+pub spec fn are_rechecked(
+  fits: [Fit],
+  rows: [List<F64>],
+  outcomes: [F64],
+  options: Options,
+) -> Bool {
+  opaque
+
+  Design.new(rows, outcomes, options.required) returns design
+    and every fit in fits { is_rechecked(fit, design, options) }
+}
+
 // The fit is a change of units of coefficients that pass the recheck of every column, at the fit's
 // own penalty, and with these options' lasso share and tolerance.
-pub spec fn is_rechecked(fit: Fit, design: Design, options: Options) -> Bool {
+spec fn is_rechecked(fit: Fit, design: Design, options: Options) -> Bool {
   penalty = standardized_penalty(design, fit.penalty, options.lasso_share)
   any standardized: List<F64> {
     is_converted(design, standardized, fit.coefficients)
@@ -40,15 +52,19 @@ pub spec fn is_rechecked(fit: Fit, design: Design, options: Options) -> Bool {
   }
 }
 
+pub spec fn is_good_input(rows: [List<F64>], outcomes: [F64], options: Options) -> Bool {
+  is_good_table(rows, outcomes, options.required) and are_good_options(options)
+}
+
 pub fn trace_path(rows: [List<F64>], outcomes: [F64], options: Options) -> FitPath {
+  claim if succeeds { is_good_input(rows, outcomes, options) }
+  claim if is_good_input(rows, outcomes, options) {
+    succeeds or fails :not_converged | :out_of_range
+  }
+
   claim if succeeds { is_sound(result, options.required, rows[0].size) }
   claim if succeeds { has_right_penalties(result, options) }
-  claim if succeeds { outcomes.size == rows.size }
-  claim if succeeds {
-    every fit in result.fits {
-      is_rechecked(fit, Design.new(rows, outcomes, options.required), options)
-    }
-  }
+  claim if succeeds { are_rechecked(result.fits, rows, outcomes, options) }
 
   options.validate()
   design = Design.new(rows, outcomes, options.required)
@@ -79,6 +95,7 @@ fn required_only(design: Design, options: Options) -> Solution {
 }
 
 fn automatic_penalties(design: Design, strongest_pull: F64, options: Options) -> List<F64> {
+  claim succeeds or fails :out_of_range
   claim if succeeds { are_falling(result) and result.size <= max(options.steps, 1) }
 
   // If no column would ever enter, every penalty gives the same fit.

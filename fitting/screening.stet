@@ -54,6 +54,7 @@ pub fn solve(
 ) -> Solution {
   require previous.coefficients.size == design.columns.size
 
+  claim succeeds or fails :not_converged
   claim if succeeds { is_optimal(design, result.coefficients, penalty, tolerance) }
   claim if succeeds {
     skips_only_unused(design, result.coefficients, result.screening)

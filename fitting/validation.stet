@@ -1,9 +1,10 @@
 // Scores each penalty on rows that its models weren't fitted on.
 
 import math
+import ./design { are_finite }
 import ./fit { Fit }
-import ./options { Options }
-import ./path { trace_path }
+import ./options { Options, are_falling }
+import ./path { is_good_input, trace_path }
 import ./problem { Mismatch, Problem, in_range, positive_in_range }
 
 pub data Score {
@@ -24,6 +25,11 @@ fn Subset.add(edit self, take row: List<F64>, outcome: F64) {
 
 // `share` is the fold's share of the rows, and `errors` has an item for each penalty.
 data FoldResult { share: F64, errors: List<F64> }
+
+// There's a label for each row, and they aren't all the same.
+pub spec fn are_good_folds(folds: [Int], row_count: Int) -> Bool {
+  folds.size == row_count and any label in folds { label != folds[0] }
+}
 
 // What a cross-validation is given, gathered for its claims.
 pub spec data Inputs {
@@ -90,6 +96,13 @@ pub fn score_penalties(
 
   spec inputs = Inputs { rows, outcomes, folds, penalties, options }
 
+  claim if succeeds { are_good_folds(folds, rows.size) }
+  claim if is_good_input(rows, outcomes, options)
+      and are_falling(penalties)
+      and are_good_folds(folds, rows.size) {
+    succeeds or fails :not_converged | :out_of_range
+  }
+
   claim if succeeds { identical(result.map(score => score.penalty), penalties) }
   claim if succeeds { is_cross_validated(result, inputs) }
 
@@ -129,6 +142,12 @@ fn score_fold(
 
   spec inputs = Inputs { rows, outcomes, folds, penalties, options }
 
+  claim if is_good_input(rows, outcomes, options)
+      and are_falling(penalties)
+      and are_good_folds(folds, rows.size) {
+    succeeds or fails :not_converged | :out_of_range
+  }
+
   claim if succeeds { result.errors.size == penalties.size }
   claim if succeeds {
     every step, error in result.errors { is_held_out_error(error, inputs, label, step) }
@@ -139,14 +158,20 @@ fn score_fold(
 
   (training, held_out) = split(rows, outcomes, folds, label)
   path = trace_path(training.rows, training.outcomes, fold_options)
-  errors = path.fits.map(fit => mean_squared_error(fit, held_out))
+  var errors = List<F64>()
+  for step, fit in path.fits {
+    invariant errors.size == step
+    invariant every done, error in errors { is_held_out_error(error, inputs, label, done) }
+
+    errors.push(mean_squared_error(fit, held_out))
+  }
+
   FoldResult { share: F64(held_out.rows.size) / F64(rows.size), errors }
 }
 
 fn fold_labels(folds: [Int], row_count: Size) -> List<Int> {
-  claim if succeeds {
-    folds.size == row_count and result == folds.sorted().deduped()
-  }
+  claim succeeds == are_good_folds(folds, row_count)
+  claim if succeeds { result == folds.sorted().deduped() }
 
   if folds.size != row_count {
     fail Problem.fold_count(Mismatch { expected: row_count, found: folds.size })
@@ -177,6 +202,10 @@ fn split(rows: [List<F64>], outcomes: [F64], folds: [Int], label: Int) -> (Subse
 }
 
 fn mean_squared_error(fit: Fit, subset: Subset) -> F64 {
+  claim if every row in subset.rows { row.size == fit.coefficients.size and are_finite(row) } {
+    succeeds or fails :out_of_range
+  }
+
   var misses = List<F64>()
   for at, row in subset.rows { misses.push(subset.outcomes[at] - fit.predict(row)) }
 
@@ -188,6 +217,7 @@ fn mean_squared_error(fit: Fit, subset: Subset) -> F64 {
 fn pool(results: [FoldResult], step: Int, penalty: F64) -> Score {
   proved require every fold in results { 0 <= step < fold.errors.size }
 
+  claim succeeds or fails :out_of_range
   claim if succeeds { identical(result.penalty, penalty) }
   claim if succeeds {
     identical(result.fold_errors, results.map(fold => fold.errors[step]))
