@@ -41,9 +41,7 @@ pub fn Design.new(rows: [List<F64>], outcomes: [F64], required: [Int]) -> Design
   claim if is_good_table(rows, outcomes, required) { succeeds or fails :out_of_range }
   claim if succeeds { result.columns.size == rows[0].size }
   claim if succeeds {
-    every column in required {
-      0 <= column < result.columns.size and result.is_required[column]
-    }
+    every column, is_required in result.is_required { is_required == required.has(column) }
   }
 
   width = checked_width(rows)

@@ -63,7 +63,11 @@ pub spec fn is_screened_safely(fit: Fit, required: [Int], width: Int) -> Bool {
 }
 
 // The columns that are in the model, from left to right.
-pub fn Fit.predictors(self) -> List<Int> { nonzero_positions(@coefficients) }
+pub fn Fit.predictors(self) -> List<Int> {
+  claim result == range_list(0, @coefficients.size).filter(column => @coefficients[column] != 0.0)
+
+  nonzero_positions(@coefficients)
+}
 
 // Predicts the outcome of a row that's as wide as the table. Columns that the model leaves out
 // aren't read, so they may hold anything, even NaN.

@@ -14,6 +14,7 @@ pub fn largest_magnitude(numbers: [F64]) -> F64 {
 
 pub fn nonzero_positions(numbers: [F64]) -> List<Int> {
   claim every at in result { 0 <= at < numbers.size and numbers[at] != 0.0 }
+  claim result == range_list(0, numbers.size).filter(at => numbers[at] != 0.0)
 
   var positions = List<Int>()
   for at, number in numbers {
