@@ -17,6 +17,10 @@ test "numbers that differ only by rounding are constant" {
   expect standardize([0.0]) == Standardized { values: [0.0], mean: 0.0, spread: 1.0 }
 }
 
+test "numbers that differ by a little more than rounding aren't constant" {
+  expect standardize([1.0, 1.0 + 16.0 * F64.epsilon()]).spread == 8.0 * F64.epsilon()
+}
+
 test "a spread that underflows is a failure, and not a zero to divide by" {
   expect standardize([0.0, 0.0, 5e-324, 0.0]) fails :out_of_range
 }

@@ -28,3 +28,13 @@ test "an error that a float can't hold is a failure" {
   converted = outcomes.map(outcome => outcome * unit)
   expect score_penalties(rows, converted, [0, 0, 1, 1], [unit], Options {}) fails :out_of_range
 }
+
+test "a row that's predicted exactly doesn't hide the misses in its fold" {
+  // The mean of rows 0 and 2 is row 1's outcome.
+  expect score_of_mean([0, 1, 0, 1]).fold_errors == [20.0, 32.0]
+}
+
+test "a standard error that underflows is a failure" {
+  results = [1e-307, 1.1e-307].map(error => FoldResult { share: 0.5, errors: [error] })
+  expect pool(results, 0, 1.0) fails :out_of_range
+}

@@ -47,3 +47,16 @@ test "a predictor that leaves and returns is listed once, at its first step" {
 
   expect has_returned
 }
+
+test "entries that share a step go by their sizes at that step, whatever their signs" (seed: u64) {
+  sample = samples.correlated(seed, 15, 12, 0.7)
+  path = trace_path(sample.rows, sample.outcomes, Options { steps: 4, last_ratio: 0.01 })
+  ranks = path.entries.map(entry => {
+    values = sample.rows.map(row => row[entry.column])
+    mean = values.sum() / F64(values.size)
+    length = values.sum(value => (value - mean).powi(2)).sqrt()
+    (entry.step, -path.fits[entry.step].coefficients[entry.column].abs() * length)
+  })
+
+  expect ranks.size > 1 and ranks.is_sorted()
+}

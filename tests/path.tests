@@ -26,6 +26,12 @@ test "a path starts where the first predictor is about to enter" {
   expect path.fits[0].predictors() == [] and path.fits[1].predictors() == [0]
 }
 
+test "a predictor enters as soon as its pull passes the penalty by more than the tolerance" {
+  // The outcomes' standard deviation is 5, so the tolerance is worth 5e-9 of penalty.
+  path = trace_path(rows, outcomes, Options { penalties: [4.0 - 4e-9, 4.0 - 6e-9] })
+  expect path.fits.map(fit => fit.predictors()) == [[], [0]]
+}
+
 test "a path starts from the least-squares fit of the required predictors" {
   [fit] =
     trace_path(rows, outcomes, Options { required: [0], steps: 1 }).fits else panic("one step")
@@ -47,11 +53,20 @@ test "a prediction reads only the model's own predictors" {
   expect fit.predict([F64.nan(), 3.0]) fails :value_not_finite(Cell { row: 0, column: 0 })
   expect fit.predict([3.0]) fails :row_width(Mismatch { expected: 2, found: 1 })
   expect fit.predict([1e308, 0.0]) fails :out_of_range
+
+  full = trace_path(rows, outcomes, Options { penalties: [0.0] }).fits[0]
+  expect full.predict([3.0, F64.infinity()]) fails :value_not_finite(Cell { row: 0, column: 1 })
 }
 
 test "a coefficient that a float can't hold is a failure" {
   expect trace_path([[0.0], [1e-200]], [0.0, 1e200]) fails :out_of_range
   expect trace_path([[0.0], [1e200]], [0.0, 1e-200]) fails :out_of_range
+}
+
+test "an intercept or a penalty that a float can't hold is a failure" {
+  expect trace_path([[1000.0], [1001.0]], [0.0, 1e306]) fails :out_of_range
+  expect trace_path(rows, outcomes, Options { lasso_share: 1e-308, steps: 1 }) fails :out_of_range
+  expect trace_path(rows, outcomes, Options { last_ratio: 1e-310 }) fails :out_of_range
 }
 
 fn refusal(options: Options) -> Text {
