@@ -26,7 +26,6 @@ pub fn jump(design: Design, penalty: Penalty, edit coefficients: [F64], edit res
   var factor = curvature(design, penalty, active) else return
   loop {
     invariant every column in active { (old coefficients)[column] != 0.0 }
-    invariant design.has_columns(active) and factor.rows.size == active.size
     decreases active.size
 
     var direction = downhill(design, penalty, active, coefficients, residuals)

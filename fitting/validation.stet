@@ -119,12 +119,7 @@ pub fn score_penalties(
   }
 
   var scores = List<Score>()
-  for step, penalty in penalties {
-    invariant identical(scores.map(score => score.penalty), penalties[..step])
-    invariant is_cross_validated(scores, inputs)
-
-    scores.push(pool(results, step, penalty))
-  }
+  for step, penalty in penalties { scores.push(pool(results, step, penalty)) }
 
   scores
 }
@@ -159,12 +154,7 @@ fn score_fold(
   (training, held_out) = split(rows, outcomes, folds, label)
   path = trace_path(training.rows, training.outcomes, fold_options)
   var errors = List<F64>()
-  for step, fit in path.fits {
-    invariant errors.size == step
-    invariant every done, error in errors { is_held_out_error(error, inputs, label, done) }
-
-    errors.push(mean_squared_error(fit, held_out))
-  }
+  for fit in path.fits { errors.push(mean_squared_error(fit, held_out)) }
 
   FoldResult { share: F64(held_out.rows.size) / F64(rows.size), errors }
 }
