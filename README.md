@@ -52,16 +52,25 @@ The second sum leaves out the intercept and the required columns, and standard d
 Each fit starts from the last, screens columns by the sequential strong rule, and runs coordinate descent on the rest. If that's slow, a linear solve on the predictors in use speeds it up. Ten folds of a 100 × 500 table take about 0.2 s for the lasso, and a few seconds if its columns are nearly identical (bench/main.stet).
 
 ## What's proved and what's tested
-Proved, for every call that returns a result:
+Proved for every call:
+- Nothing in the package panics, short of running out of memory, and `trace_path` and `cross_validate` always end.
+- A bad table, bad outcomes, bad folds or a bad option is refused. Good input is never called bad: it can only fail with `:not_converged` or `:out_of_range`.
+- Every fit, in the folds too, is searched for with your `tolerance` and `max_sweeps`.
+
+Proved for every call that returns a result:
 - A required predictor is never screened out.
-- A column that stays screened out has a coefficient of exactly zero, and converting a fit to your units neither adds a predictor nor loses one.
-- Of the scores returned, `best` has the lowest error, and `recommended` has the strongest penalty within one standard error of it. `model()` is the fit with that penalty.
+- A column that stays screened out has a coefficient of exactly zero, and converting a fit to your units neither adds a predictor nor loses one. `predictors()` lists exactly the columns that aren't zero.
+- The penalties fall from step to step. If you gave any, they're exactly yours, and otherwise there are at most `steps`.
+- There's one score for each fit, with that fit's penalty.
+- No row is scored by a model that was fitted or scaled on it. Each fold's error is measured on exactly that fold's rows, by a path that was traced from exactly the other rows, with your options. The folds all use the returned path's penalties, and automatic ones are chosen from the whole table.
+- Of the scores returned, `best` is the first with the lowest error, and `recommended` has the strongest penalty within one standard error of it. `model()` is the fit with that penalty. Every error and standard error is finite.
 - The entry order lists each predictor that enters exactly once, at its first step, in order of steps.
 
-Checked on every call: the solver accepts a fit only when every column, screened out or not, meets its optimality condition on freshly computed residuals. It's proved that the solver can't return without that.
+Checked on every call: a fit is accepted only when every column, screened out or not, meets its optimality condition on freshly computed residuals. It's proved that each fit you get has coefficients that passed that check, on your table, at that fit's penalty and with your options, and that were then only rescaled to your units.
 
-Only tested:
-- That the condition is the right one, so that fits minimize the objective above, with exact zeros for the columns that the penalty leaves out. The tests recompute it independently, in the caller's units.
-- The errors and standard errors, and that no row is scored by a model that saw it.
+The proofs stop at the arithmetic, which the claims share with the code, and they assume that Stet's library does what it says. These are only tested:
+- That the standardizing, the condition and the intercept are right, so that fits minimize the objective above, with exact zeros for the columns that the penalty leaves out. The tests recompute the condition independently, in the caller's units.
+- The arithmetic of predictions, errors and standard errors. The tests compare it with a plain version, on drawn tables with shuffled folds of unequal size.
+- The values of the automatic penalties, and when there's just one.
 - The order of predictors that enter at the same step.
-- That fits converge, that bad input is refused, and that nothing panics.
+- That fits converge, that the search counts its sweeps correctly, that `:out_of_range` comes only for extreme numbers, and which `Problem` a bad input gets.

@@ -33,13 +33,15 @@ pub type Mismatch = problem.Mismatch
 pub fn trace_path(rows: [List<F64>], outcomes: [F64], options: Options = Options {}) -> FitPath
     fails Problem {
   claim terminates
+
+  // Bad input is refused, and good input can only be too hard for the arithmetic.
   spec is_good = path.is_good_input(rows, outcomes, options)
   claim if succeeds { is_good }
   claim if is_good { succeeds or fails :not_converged | :out_of_range }
+
   claim if succeeds { path.is_sound(result, options.required, rows[0].size) }
   claim if succeeds { path.has_right_penalties(result, options) }
   claim if succeeds { path.are_rechecked(result.fits, rows, outcomes, options) }
-
   claim before screening.solve(_, _, _, tolerance, max_sweeps) {
     identical(tolerance, options.tolerance) and max_sweeps == options.max_sweeps
   }
@@ -56,20 +58,25 @@ pub fn cross_validate(
   options: Options = Options {},
 ) -> Selection fails Problem {
   claim terminates
+
+  // Bad input is refused, and good input can only be too hard for the arithmetic.
   spec is_good =
     path.is_good_input(rows, outcomes, options) and validation.are_good_folds(folds, rows.size)
   claim if succeeds { is_good }
   claim if is_good { succeeds or fails :not_converged | :out_of_range }
+
   claim if succeeds { path.is_sound(result.path, options.required, rows[0].size) }
   claim if succeeds { path.has_right_penalties(result.path, options) }
   claim if succeeds {
     path.are_rechecked(result.path.fits, rows, outcomes, options)
   }
 
+  // This covers the folds' fits too.
   claim before screening.solve(_, _, _, tolerance, max_sweeps) {
     identical(tolerance, options.tolerance) and max_sweeps == options.max_sweeps
   }
 
+  // Each fit has a score, and no row is scored by a model that saw it.
   claim if succeeds { selection.scores_each_fit(result.scores, result.path) }
   claim if succeeds {
     penalties = result.path.penalties()
