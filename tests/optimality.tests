@@ -109,3 +109,7 @@ test "every fit meets the caller's own tolerance" {
   required: List<Int> = if each(false, true) { [1, 2] } else { [] }
   expect_optimal_path(sample, Options { tolerance: each(1e-3, 1e-12), required, steps: 10 })
 }
+
+test "a lasso converges on thousands of correlated columns, though the screen keeps them all" {
+  expect_optimal_path(samples.alike(1, 12, 5000, 0.999), Options { steps: 5, max_sweeps: 1000 })
+}

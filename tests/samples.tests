@@ -34,3 +34,17 @@ pub fn degenerate(seed: u64) -> Sample {
 
   sample
 }
+
+// Every column is a noisy reading of one signal, so each pair has the given correlation. The
+// outcomes depend on columns 0, 3 and 6.
+pub fn alike(seed: u64, height: Size, width: Size, correlation: F64) -> Sample {
+  var rng = random.new(seed), sample = Sample { rows: [], outcomes: [] }
+  for _ in 0..height {
+    signal = correlation.sqrt() * rng.normal()
+    row = List.filled_by(width, _ => signal + (1.0 - correlation).sqrt() * rng.normal())
+    sample.outcomes.push(3.0 * row[0] - 2.0 * row[3] + row[6] + 0.5 * rng.normal())
+    sample.rows.push(row)
+  }
+
+  sample
+}
