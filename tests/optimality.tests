@@ -113,3 +113,8 @@ test "every fit meets the caller's own tolerance" {
 test "a lasso converges on thousands of correlated columns, though the screen keeps them all" {
   expect_optimal_path(samples.alike(1, 12, 5000, 0.999), Options { steps: 5, max_sweeps: 1000 })
 }
+
+test "an elastic net converges with many more predictors than rows" {
+  options = Options { lasso_share: 0.05, steps: 10, max_sweeps: 1000 }
+  expect_optimal_path(samples.alike(1, 12, 900, 0.999), options)
+}
