@@ -1,5 +1,6 @@
 // Checks fits against the objective in README.md, in the caller's units, with none of the package's
 // arithmetic. The objective is convex, so a fit that no one coefficient can improve is a minimum.
+import random
 import sparsepath { Fit, Options, trace_path }
 import ./samples { Sample }
 
@@ -117,4 +118,16 @@ test "a lasso converges on thousands of correlated columns, though the screen ke
 test "an elastic net converges with many more predictors than rows" {
   options = Options { lasso_share: 0.05, steps: 10, max_sweeps: 1000 }
   expect_optimal_path(samples.alike(1, 12, 900, 0.999), options)
+}
+
+test "the sweeps that a fit needs don't grow with the table's width" (seed: u64) {
+  var rng = random.new(seed)
+  (height, width) = (rng.between(4, 10), rng.between(7, 600))
+  correlation = [0.0, 0.9, 0.999, 0.99999][rng.below(4)]
+  expect_optimal_path(samples.alike(rng.next(), height, width, correlation), Options {
+    lasso_share: [1.0, 0.999, 0.5, 0.01][rng.below(4)],
+    required: List.filled_by(rng.below(3), _ => rng.below(width)),
+    steps: rng.between(2, 10),
+    max_sweeps: 200,
+  })
 }
