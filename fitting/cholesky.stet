@@ -66,6 +66,31 @@ pub fn Cholesky.remove(edit self, index: Int) {
   }
 }
 
+// Subtracts a vector times its transpose from the matrix. Returns none if what's left isn't
+// positive definite, as far as floats can tell.
+pub fn Cholesky.minus_outer_product(take self, take vector: List<F64>) -> Cholesky? {
+  require vector.size == @rows.size
+
+  claim if result is some(factor) { factor.rows.size == old @rows.size }
+
+  // Each hyperbolic rotation clears one item of the vector against a column of L.
+  var rows = take @rows, rest = vector
+  for i in 0..rows.size {
+    invariant is_triangle(rows)
+
+    sin = rest[i] / rows[i][i]
+    if not (sin.abs() < 1.0) { return none }
+    cos = ((1.0 - sin) * (1.0 + sin)).sqrt()
+    rows[i][i] *= cos
+    for j in i + 1..rows.size {
+      rows[j][i] = (rows[j][i] - sin * rest[j]) / cos
+      rest[j] = cos * rest[j] - sin * rows[j][i]
+    }
+  }
+
+  Cholesky { rows }
+}
+
 fn solve_lower(rows: [List<F64>], edit values: [F64]) {
   require values.size == rows.size
   proved require is_triangle(rows)

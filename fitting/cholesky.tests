@@ -24,3 +24,10 @@ test "a factor solves its system, whichever unknowns are removed" {
 }
 
 test "a singular matrix has no factor" { expect Cholesky.of(2, (_, _) => 1.0) is none }
+
+test "subtracting an outer product undoes adding it" {
+  vector: List<F64> = [3.0, -1.0, 0.0, 2.0]
+  sum = Cholesky.of(4, (i, j) => matrix[i][j] + vector[i] * vector[j]) else panic("it's definite")
+  expect_solves(sum.minus_outer_product(vector) else panic("so is the rest"), [0, 1, 2, 3])
+  expect sum.minus_outer_product([0.0, 0.0, 3.0, 0.0]) is none
+}

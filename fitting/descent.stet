@@ -18,18 +18,17 @@ pub fn Search.descend(edit self, design: Design, candidates: [Int], edit coeffic
   claim succeeds or fails :not_converged
   claim moves_only(candidates, old coefficients, coefficients)
 
-  var residuals = residuals_of(design, coefficients)
-
-  // Waiting this long for each jump means that jumps take at most about half of the time.
-  sweeps_per_jump = newton.cost_in_sweeps(design, candidates.size)
-  var sweeps = 0
+  var residuals = residuals_of(design, coefficients), sweeps_since_jump = 0
   while @sweeps_left > 0 {
     @sweeps_left -= 1
     if not @sweep(design, candidates, edit coefficients, edit residuals) { return }
 
-    sweeps += 1
-    if sweeps % sweeps_per_jump == 0 {
+    // Waiting until the sweeps have cost as much as a jump keeps either from wasting much time.
+    sweeps_since_jump += 1
+    active_count = candidates.count(column => coefficients[column] != 0.0)
+    if sweeps_since_jump >= newton.cost_in_sweeps(design, active_count, candidates.size) {
       newton.jump(design, @penalty, edit coefficients, edit residuals)
+      sweeps_since_jump = 0
     }
   }
 

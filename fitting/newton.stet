@@ -2,14 +2,10 @@
 // coefficient changes its sign the objective is quadratic, so one linear solve finds its minimum.
 
 import math
-import ./cholesky { Cholesky }
+import ./curvature { Curvature }
 import ./design { Design }
 import ./penalty { Penalty }
 import ./vectors { nonzero_positions, subtract_multiple }
-
-// This keeps the system solvable when columns depend on each other. It shortens a step slightly,
-// but doesn't move the minimum.
-const damping = 1e-12
 
 // Moves the coefficients that aren't zero to their joint minimum. One that reaches zero on the way
 // stays there, and the rest go on without it.
@@ -22,14 +18,15 @@ pub fn jump(design: Design, penalty: Penalty, edit coefficients: [F64], edit res
 
   var active = nonzero_positions(coefficients)
 
-  // Without a factor there's no shortcut, and the descent carries on by itself.
-  var factor = curvature(design, penalty, active) else return
+  // If rounding defeats the solve, the jump ends there, and the descent carries on by itself.
+  var curvature = Curvature.of(design, penalty, active) else return
   loop {
     invariant every column in active { (old coefficients)[column] != 0.0 }
+    invariant curvature.suits(design, active.size)
     decreases active.size
 
-    var direction = downhill(design, penalty, active, coefficients, residuals)
-    factor.solve(edit direction)
+    rates = downhill(design, penalty, active, coefficients, residuals)
+    direction = curvature.solve(design, active, rates) else return
 
     crossing = first_crossing(design, active, coefficients, direction)
     distance = crossing?.distance else 1.0
@@ -39,17 +36,22 @@ pub fn jump(design: Design, penalty: Penalty, edit coefficients: [F64], edit res
     }
 
     stopped = crossing?.position else return
-    coefficients[active.remove(stopped)] = 0.0
-    factor.remove(stopped)
+    coefficients[active[stopped]] = 0.0
+    curvature = curvature.without(design, active, stopped) else return
+    _ = active.remove(stopped)
   }
 }
 
-// About how many sweeps take as long as one jump.
-pub fn cost_in_sweeps(design: Design, candidate_count: Size) -> i128 {
-  claim result > 0
+// About how many sweeps take as long as one jump. A sweep visits every candidate, and a jump only
+// the active ones, with an unknown for each of those or for each row, whichever are fewer.
+pub fn cost_in_sweeps(design: Design, active_count: Size, candidate_count: Size) -> i128 {
+  require active_count <= candidate_count
 
-  count = i128(candidate_count)
-  2 + count / 4 + count * count / (12 * design.height())
+  // However wide the table is, a slow descent soon gets its jump.
+  claim result <= 2 + design.height()
+
+  unknowns = i128(min(active_count, design.height()))
+  2 + unknowns * active_count / (3 * candidate_count + 1)
 }
 
 // How fast the objective falls as each active coefficient grows.
@@ -72,15 +74,6 @@ fn downhill(
   }
 
   rates
-}
-
-fn curvature(design: Design, penalty: Penalty, active: [Int]) -> Cholesky? {
-  require every column in active { 0 <= column < design.columns.size }
-
-  Cholesky.of(active.size, (i, j) => {
-    if i == j { return 1.0 + penalty.on(design, active[i]).ridge + damping }
-    math.dot(design.columns[active[i]].values, design.columns[active[j]].values)
-  })
 }
 
 // The active column at `position` reaches zero after this share of a full step.

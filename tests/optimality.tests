@@ -131,3 +131,23 @@ test "the sweeps that a fit needs don't grow with the table's width" (seed: u64)
     max_sweeps: 200,
   })
 }
+
+test "nearly dependent required columns don't hold up a wide elastic net" {
+  var sample = samples.alike(1, 12, 100, 0.9)
+  for at in 0..12 {
+    year = F64(2000 + 2 * at)
+    sample.rows[at].extend([year, year.powi(2), year.powi(3)])
+  }
+
+  options = Options { lasso_share: 0.05, required: [100, 101, 102], steps: 5, max_sweeps: 200 }
+  expect trace_path(sample.rows, sample.outcomes, options).fits[4].predictors().size > 15
+}
+
+test "a wide table of nearly identical columns converges with no penalty at all" {
+  // Only their tiny differences can explain these outcomes.
+  rows = samples.alike(1, 10, 60, 1.0 - 1e-11).rows
+  outcomes = List.filled_by(10, at => F64(at % 3))
+  [fit] = trace_path(rows, outcomes, Options { penalties: [0.0], max_sweeps: 200 }).fits
+    else panic("one step")
+  for at, row in rows { expect fit.predict(row).is_near(outcomes[at], 1e-2) }
+}

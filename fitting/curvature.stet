@@ -1,0 +1,159 @@
+// The linear system that a jump solves. Its matrix is the active columns' correlations, with each
+// one's ridge added to the diagonal.
+
+import math
+import ./cholesky { Cholesky }
+import ./design { Design }
+import ./penalty { Penalty }
+import ./vectors { subtract_multiple }
+
+// This keeps the system solvable when columns depend on each other. It shortens a step slightly,
+// but doesn't move the minimum.
+const damping = 1e-12
+
+// Solving by rows divides by the ridge, so a weaker one would leave too few correct digits. Using
+// this in its place acts as more damping.
+const weakest_ridge = 1e-11
+
+// With X for the penalized columns, a factor `by_rows` is of I + X Xᵀ / ridge, which has an unknown
+// for each row. Otherwise it's of the matrix itself, which has one for each active column.
+pub type Curvature { factor: Cholesky, by_rows: Bool, ridge: F64 }
+
+// The factor has the right size for this many active columns.
+pub spec fn Curvature.suits(self, design: Design, active_count: Int) -> Bool {
+  @factor.rows.size == if @by_rows { design.height() } else { active_count }
+}
+
+// Takes whichever form is smaller. Like `solve`, it returns none if rounding defeats it.
+pub fn Curvature.of(design: Design, penalty: Penalty, active: [Int]) -> Curvature? {
+  proved require design.has_columns(active)
+
+  claim if result is some(curvature) { curvature.suits(design, active.size) }
+
+  ridge = max(penalty.ridge, weakest_ridge)
+  penalized = active.filter(column => not design.is_required[column])
+  by_rows = penalized.size > design.height()
+  factor = try if by_rows {
+    factor_by_rows(design, ridge, penalized)
+  } else {
+    factor_by_columns(design, penalty, active)
+  }
+
+  Curvature { factor, by_rows, ridge }
+}
+
+// Takes the right-hand side, with an item for each active column, and returns the solution.
+pub fn Curvature.solve(self, design: Design, active: [Int], take rates: List<F64>) -> List<F64>? {
+  require rates.size == active.size
+  proved require design.has_columns(active) and @suits(design, active.size)
+
+  claim if result is some(steps) { steps.size == active.size }
+
+  if @by_rows { return @solve_by_rows(design, active, rates) }
+
+  var steps = rates
+  @factor.solve(edit steps)
+  steps
+}
+
+// Removes the column at this position, which isn't required. Returns none if rounding defeats it.
+pub fn Curvature.without(take self, design: Design, active: [Int], position: Int) -> Curvature? {
+  require 0 <= position < active.size
+  proved require design.has_columns(active) and @suits(design, active.size)
+
+  claim if result is some(rest) { rest.suits(design, active.size - 1) }
+
+  Curvature { factor, by_rows, ridge } = take self
+  if by_rows {
+    scale = 1.0 / ridge.sqrt()
+    scaled = design.columns[active[position]].values.map(value => scale * value)
+    return Curvature { factor: try factor.minus_outer_product(scaled), by_rows, ridge }
+  }
+
+  var smaller = factor
+  smaller.remove(position)
+  Curvature { factor: smaller, by_rows, ridge }
+}
+
+fn factor_by_columns(design: Design, penalty: Penalty, active: [Int]) -> Cholesky? {
+  require every column in active { 0 <= column < design.columns.size }
+
+  Cholesky.of(active.size, (i, j) => {
+    if i == j { return 1.0 + penalty.on(design, active[i]).ridge + damping }
+    math.dot(design.columns[active[i]].values, design.columns[active[j]].values)
+  })
+}
+
+fn factor_by_rows(design: Design, ridge: F64, penalized: [Int]) -> Cholesky? {
+  require every column in penalized { 0 <= column < design.columns.size }
+
+  var rows = List<List<F64>>()
+  for row in 0..design.height() {
+    invariant every earlier in rows { earlier.size == penalized.size }
+
+    rows.push(penalized.map(column => design.columns[column].values[row]))
+  }
+
+  Cholesky.of(rows.size, (i, j) => {
+    math.dot(rows[i], rows[j]) / ridge + if i == j { 1.0 } else { 0.0 }
+  })
+}
+
+// The Woodbury identity. It finds how far each row's fitted value shifts, and a penalized column's
+// step then follows from that alone.
+fn Curvature.solve_by_rows(self, design: Design, active: [Int], rates: [F64]) -> List<F64>? {
+  require rates.size == active.size and @factor.rows.size == design.height()
+  proved require design.has_columns(active)
+
+  claim if result is some(steps) { steps.size == active.size }
+
+  // This is the shift if the required columns stay as they are.
+  var shift = List.filled(design.height(), 0.0), required = List<Int>()
+  for at, column in active {
+    if design.is_required[column] {
+      required.push(at)
+    } else {
+      subtract_multiple(edit shift, -rates[at] / @ridge, design.columns[column].values)
+    }
+  }
+
+  @factor.solve(edit shift)
+
+  // The required columns have no ridge to divide by, so they get a small system of their own.
+  var columns = List<List<F64>>(), effects = List<List<F64>>()
+  for at in required {
+    invariant every column in columns { column.size == design.height() }
+    invariant every effect in effects { effect.size == design.height() }
+
+    values = design.columns[active[at]].values
+    columns.push(values)
+    effects.push(@shift_from(values))
+  }
+
+  own = try Cholesky.of(required.size, (i, j) => {
+    math.dot(columns[i], effects[j]) + if i == j { damping } else { 0.0 }
+  })
+
+  var required_steps =
+    List.filled_by(required.size, i => rates[required[i]] - math.dot(columns[i], shift))
+  own.solve(edit required_steps)
+  for i, step in required_steps { subtract_multiple(edit shift, -step, effects[i]) }
+
+  var steps = List.filled_by(active.size, at => {
+    (rates[at] - math.dot(design.columns[active[at]].values, shift)) / @ridge
+  })
+
+  for i, at in required { steps[at] = required_steps[i] }
+  steps
+}
+
+// The shift from one unit of a required column, once the penalized ones have adjusted to it.
+fn Curvature.shift_from(self, values: [F64]) -> List<F64> {
+  require values.size == @factor.rows.size
+
+  claim result.size == values.size
+
+  var shift = copy values
+  @factor.solve(edit shift)
+  shift
+}

@@ -1,0 +1,34 @@
+import random
+
+// Multiplies the solution by the matrix, and expects to get the right-hand side back.
+fn expect_solves(curvature: Curvature, design: Design, penalty: Penalty, active: [Int]) {
+  rates = active.map(column => F64(column) - 2.5)
+  steps = curvature.solve(design, active, rates) else panic("the ridge makes it solvable")
+  for i, column in active {
+    var total = penalty.on(design, column).ridge * steps[i]
+    for j, other in active {
+      total += math.dot(design.columns[column].values, design.columns[other].values) * steps[j]
+    }
+
+    expect total.is_near(rates[i], 1e-6)
+  }
+}
+
+test "either form solves the system, whichever penalized columns are removed" {
+  var rng = random.new(1)
+  (width, by_rows) = each((6, false), (12, true))
+  rows = List.filled_by(6, _ => List.filled_by(width, _ => rng.normal()))
+  required: List<Int> = if each(false, true) { [1, 4] } else { [] }
+  design = Design.new(rows, List.filled(6, 0.0), required)
+  penalty = Penalty { lasso: 0.1, ridge: each(2.0, 1e-3) }
+
+  var active = List.filled_by(width, column => column)
+  var curvature = Curvature.of(design, penalty, active) else panic("the ridge makes it solvable")
+  expect curvature.by_rows == by_rows
+  expect_solves(curvature, design, penalty, active)
+  for position in [5, 2, 0] {
+    curvature = curvature.without(design, active, position) else panic("it stays solvable")
+    _ = active.remove(position)
+    expect_solves(curvature, design, penalty, active)
+  }
+}
