@@ -1,7 +1,11 @@
 # Notes
 
 ## Open questions about the spec
-None.
+The figures behind each are in REVIEWS.md.
+1. **Must the entry order be exact?** Predictors that enter between the same two penalties are ordered by size, which is a guess. The alternative is to fit more penalties between those two.
+2. **Should the lasso keep only one of several copies of a column?** Today it usually splits the effect between them, so the model lists more predictors than it needs. The alternative is to keep only the first copy.
+3. **Should nearly dependent required columns be refused by name?** Today a difference between them that's below `tolerance` is ignored without warning, and one just above it can fail with `:not_converged`.
+4. **Should the model with only the required predictors be scored as such?** Today each fold uses the whole table's penalties, so a fold's first fit can hold predictors that the returned one doesn't. The alternative is a first penalty that keeps them out of every fold too.
 
 ## Rules that must always hold
 1. A predictor that's left out has a coefficient of exactly zero.
@@ -20,9 +24,9 @@ None.
 - Each fold counts in proportion to its rows, in both the error and its standard error.
 - If `last_ratio` is so near 1 that several steps round to the same penalty, they count as one, and the path has fewer than `steps`.
 - A missing value (NaN) or an infinity in the table or the outcomes is refused, and never filled in.
-- A column whose values are the same, or differ only by rounding, has a coefficient of zero even if it's required. The intercept stands for it.
+- A column whose values are the same, or differ only in their last two or three bits, has a coefficient of zero even if it's required. The intercept stands for it.
 - If no column would ever enter, to within `tolerance`, as when the outcomes are constant or every column is required, the automatic path is a single fit with a penalty of 0.
-- A result that overflows or underflows a float is a failure.
+- A result that overflows a float is a failure. So is a coefficient, an automatic penalty or an error that underflows, but an intercept or a prediction may be as small as it likes.
 - Among predictors that enter at the same step, required ones come first, by column, and then the others by the size of their standardized coefficients.
 - If steps tie for the lowest error, the one with the strongest penalty is the best, and its standard error sets the limit.
 - If columns are copies of each other, several lasso fits are equally good, and the result is one of them. So a required column that other required ones already account for can have a coefficient of zero, and then isn't in the entry order.

@@ -30,7 +30,7 @@ demo/main.stet is a longer example, which looks for three genes among 300. Build
 | `model()` | The recommended `Fit`. |
 | `recommended`, `best` | The recommended step, and the step with the lowest error. |
 | `scores[step]` | The `penalty`, its mean squared `error` on held-out rows, the `standard_error`, and the `fold_errors`. |
-| `path.entries` | Each predictor's `column` and first `step`, in the order that they enter. |
+| `path.entries` | Each predictor's `column` and first `step`, in the order that they enter. Those that share a step are ordered by size, which is only a guess at which came first, so raise `steps` if that matters. |
 | `path.fits[step]` | A `Fit` to all the rows, in your units: `penalty`, `intercept`, `coefficients`, `predictors()` and `predict(row)`. Its `screening` says whether each column was `:kept`, `:skipped`, or screened out and then `:recalled`. |
 
 | Option | Default | What it does |
@@ -49,7 +49,9 @@ With n rows, `a` for `lasso_share`, and `z[j]` for coefficient j times its colum
 
 The second sum leaves out the intercept and the required columns, and standard deviations divide by n. So the units of your columns and outcomes don't affect which model is chosen.
 
-Each fit starts from the last, screens columns by the sequential strong rule, and runs coordinate descent on the rest. If that's slow, a linear solve on the predictors in use speeds it up. Ten folds of a 100 × 500 table take about 0.2 s for the lasso, and a few seconds if its columns are nearly identical (bench/main.stet).
+A fit is a minimum only to within `tolerance`. If two columns agree to about eight digits or more, as a start time and an end time can, an effect of their difference may be missed or may not converge. Pass the difference as a column instead.
+
+Each fit starts from the last, screens columns by the sequential strong rule, and runs coordinate descent on the rest. If that's slow, a linear solve on the predictors in use speeds it up. Ten folds of a 100 × 500 table take about 0.2 s for the lasso, and up to a few seconds for an elastic net on nearly identical columns (bench/main.stet). Tens of thousands of nearly identical columns can take minutes, and longer with few `steps` than with many.
 
 ## What's proved and what's tested
 Proved for every call:
@@ -64,7 +66,7 @@ Proved for every call that returns a result:
 - There's one score for each fit, with that fit's penalty.
 - No row is scored by a model that was fitted or scaled on it. Each fold's error is measured on exactly that fold's rows, by a path that was traced from exactly the other rows, with your options. The folds all use the returned path's penalties, and automatic ones are chosen from the whole table.
 - Of the scores returned, `best` is the first with the lowest error, and `recommended` has the strongest penalty within one standard error of it. `model()` is the fit with that penalty. Every error and standard error is finite.
-- The entry order lists each predictor that enters exactly once, at its first step, in order of steps.
+- The entry order lists each predictor that enters exactly once, at its first step, in order of steps. One that enters and leaves between two steps isn't seen.
 
 Checked on every call: a fit is accepted only when every column, screened out or not, meets its optimality condition on freshly computed residuals. It's proved that each fit you get has coefficients that passed that check, on your table, at that fit's penalty and with your options, and that were then only rescaled to your units.
 
@@ -73,4 +75,4 @@ The proofs stop at the arithmetic, which the claims share with the code, and the
 - The arithmetic of predictions, errors and standard errors. The tests compare it with a plain version, on drawn tables with shuffled folds of unequal size.
 - The values of the automatic penalties, and when there's just one.
 - The order of predictors that enter at the same step.
-- That fits converge, that the search counts its sweeps correctly, that `:out_of_range` comes only for extreme numbers, and which `Problem` a bad input gets.
+- That fits converge, in few sweeps even on wide tables, that the search counts its sweeps correctly, that `:out_of_range` comes only for extreme numbers, and which `Problem` a bad input gets.
