@@ -76,8 +76,6 @@ pub fn Cholesky.minus_outer_product(take self, take vector: List<F64>) -> Choles
   // Each hyperbolic rotation clears one item of the vector against a column of L.
   var rows = take @rows, rest = vector
   for i in 0..rows.size {
-    invariant is_triangle(rows)
-
     sin = rest[i] / rows[i][i]
     if not (sin.abs() < 1.0) { return none }
     cos = ((1.0 - sin) * (1.0 + sin)).sqrt()

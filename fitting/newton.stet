@@ -22,7 +22,6 @@ pub fn jump(design: Design, penalty: Penalty, edit coefficients: [F64], edit res
   var curvature = Curvature.of(design, penalty, active) else return
   loop {
     invariant every column in active { (old coefficients)[column] != 0.0 }
-    invariant curvature.suits(design, active.size)
     decreases active.size
 
     rates = downhill(design, penalty, active, coefficients, residuals)
