@@ -60,3 +60,23 @@ test "entries that share a step go by their sizes at that step, whatever their s
 
   expect ranks.size > 1 and ranks.is_sorted()
 }
+
+fn close_race_entries(options: Options) -> List<(Int, Int)> {
+  sample = samples.close_race()
+  trace_path(sample.rows, sample.outcomes, options).entries.map(entry => (entry.column, entry.step))
+}
+
+test "the first predictor to enter is listed first, though another outgrows it within the step" {
+  options = each(Options {}, Options { steps: 2 }, Options { lasso_share: 0.5, steps: 2 })
+  expect close_race_entries(options) == [(1, 1), (2, 1), (0, 1)]
+}
+
+test "predictors that are already in at step 0 are listed as they entered" {
+  options = Options { penalties: [0.1] }
+  expect close_race_entries(options) == [(1, 0), (2, 0), (0, 0)]
+
+  sample = samples.close_race()
+  [fit] = trace_path(sample.rows, sample.outcomes, options).fits else panic("one step")
+  expect fit.intercept.to_fixed(4) == "10.3529"
+  expect fit.coefficients.map(value => value.to_fixed(4)) == ["0.4162", "-1.0950", "-1.4035"]
+}

@@ -48,3 +48,18 @@ pub fn alike(seed: u64, height: Size, width: Size, correlation: F64) -> Sample {
 
   sample
 }
+
+// Columns 1, 2 and 0 enter the lasso at penalties of 0.4082, 0.3941 and 0.3913, and column 2 soon
+// has the largest effect.
+pub fn close_race() -> Sample {
+  rows: List<List<F64>> = [
+    [2.0, 4.0, 3.0],
+    [1.0, 2.0, 3.0],
+    [0.0, 5.0, 0.0],
+    [5.0, 0.0, 5.0],
+    [5.0, 4.0, 2.0],
+    [2.0, 3.0, 1.0],
+  ]
+
+  Sample { rows, outcomes: [1.0, 9.0, 1.0, 2.0, 8.0, 8.0] }
+}
