@@ -1,5 +1,6 @@
-import sparsepath { Entry, Options, trace_path }
-import ./samples
+import random
+import sparsepath { Entry, Fit, Options, trace_path }
+import ./samples { Sample }
 
 // Four uncorrelated columns, of which the last is constant. The others' effects are 1, 3 and 2.
 const rows: List<List<F64>> = [
@@ -79,4 +80,53 @@ test "predictors that are already in at step 0 are listed as they entered" {
   [fit] = trace_path(sample.rows, sample.outcomes, options).fits else panic("one step")
   expect fit.intercept.to_fixed(4) == "10.3529"
   expect fit.coefficients.map(value => value.to_fixed(4)) == ["0.4162", "-1.0950", "-1.4035"]
+}
+
+// Fits at penalties that are 0.1% apart, from `strong` down to `weak`.
+fn fine_fits(sample: Sample, options: Options, strong: F64, weak: F64) -> List<Fit> {
+  var penalties = List<F64>(), penalty = strong
+  while penalty > weak {
+    penalties.push(penalty)
+    penalty /= 1.001
+  }
+
+  penalties.push(weak)
+  trace_path(sample.rows, sample.outcomes, Options { ..options, penalties }).fits
+}
+
+test "no predictor is listed before one that a much finer path shows entering first" (seed: u64) {
+  var rng = random.new(seed)
+  correlation = [0.0, 0.7, 0.95][rng.below(3)]
+  sample = samples.correlated(rng.next(), rng.between(6, 12), rng.between(7, 10), correlation)
+  var options = Options {
+    lasso_share: [1.0, 0.5, 0.05][rng.below(3)],
+    required: List.filled_by(rng.below(3), _ => rng.below(7)),
+    steps: rng.between(2, 6),
+    last_ratio: 0.05,
+  }
+
+  // The caller's own penalties start partway down the path.
+  automatic = trace_path(sample.rows, sample.outcomes, options).penalties()
+  if rng.below(2) == 0 { options.penalties = copy automatic[1..] }
+
+  path = trace_path(sample.rows, sample.outcomes, options)
+  for step, fit in path.fits {
+    listed = path.entries.filter(entry => entry.step == step).map(entry => entry.column)
+    others = listed.filter(column => not options.required.has(column))
+    expect listed == listed.filter(column => options.required.has(column)).sorted() + others
+    if others.size < 2 { continue }
+
+    strong = if step == 0 { automatic[0] } else { path.fits[step - 1].penalty }
+    fine = fine_fits(sample, options, strong, fit.penalty)
+    for at, earlier in others {
+      first_in = fine.find_where(finer => finer.coefficients[earlier] != 0.0) else panic("it's in")
+      for later in others[at + 1..] {
+        last_out =
+          fine.find_last_where(finer => finer.coefficients[later] == 0.0) else panic("it was out")
+
+        // Entries that are within 0.1% of each other can be one fine step apart.
+        expect first_in <= (last_out + 1) + 1
+      }
+    }
+  }
 }
