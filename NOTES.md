@@ -2,10 +2,9 @@
 
 ## Open questions about the spec
 The figures behind each are in REVIEWS.md.
-1. **Must the entry order be exact?** Predictors that enter between the same two penalties are ordered by size, which is a guess. The alternative is to fit more penalties between those two.
-2. **Should the lasso keep only one of several copies of a column?** Today it usually splits the effect between them, so the model lists more predictors than it needs. The alternative is to keep only the first copy.
-3. **Should nearly dependent required columns be refused by name?** Today a difference between them that's below `tolerance` is ignored without warning, and one just above it can fail with `:not_converged`.
-4. **Should the model with only the required predictors be scored as such?** Today each fold uses the whole table's penalties, so a fold's first fit can hold predictors that the returned one doesn't. The alternative is a first penalty that keeps them out of every fold too.
+1. **Should the lasso keep only one of several copies of a column?** Today it usually splits the effect between them, so the model lists more predictors than it needs. The alternative is to keep only the first copy.
+2. **Should nearly dependent required columns be refused by name?** Today a difference between them that's below `tolerance` is ignored without warning, and one just above it can fail with `:not_converged`.
+3. **Should the model with only the required predictors be scored as such?** Today each fold uses the whole table's penalties, so a fold's first fit can hold predictors that the returned one doesn't. The alternative is a first penalty that keeps them out of every fold too.
 
 ## Rules that must always hold
 1. A predictor that's left out has a coefficient of exactly zero.
@@ -18,6 +17,7 @@ The figures behind each are in REVIEWS.md.
 8. Good input is never refused as bad, and no input causes a panic.
 9. The penalties fall from step to step, and each fit has one score, with its penalty.
 10. My options apply to every fit, including the folds'.
+11. Of two predictors that share a step, the one that enters at the stronger penalty is listed first, within README.md's limits.
 
 ## Other rules
 - A required predictor has no penalty, so the path starts from the required predictors alone instead of from none.
@@ -27,6 +27,5 @@ The figures behind each are in REVIEWS.md.
 - A column whose values are the same, or differ only in their last two or three bits, has a coefficient of zero even if it's required. The intercept stands for it.
 - If no column would ever enter, to within `tolerance`, as when the outcomes are constant or every column is required, the automatic path is a single fit with a penalty of 0.
 - A result that overflows a float is a failure. So is a coefficient, an automatic penalty or an error that underflows, but an intercept or a prediction may be as small as it likes.
-- Among predictors that enter at the same step, required ones come first, by column, and then the others by the size of their standardized coefficients.
 - If steps tie for the lowest error, the one with the strongest penalty is the best, and its standard error sets the limit.
 - If columns are copies of each other, several lasso fits are equally good, and the result is one of them. So a required column that other required ones already account for can have a coefficient of zero, and then isn't in the entry order.

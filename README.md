@@ -30,7 +30,7 @@ demo/main.stet is a longer example, which looks for three genes among 300. Build
 | `model()` | The recommended `Fit`. |
 | `recommended`, `best` | The recommended step, and the step with the lowest error. |
 | `scores[step]` | The `penalty`, its mean squared `error` on held-out rows, the `standard_error`, and the `fold_errors`. |
-| `path.entries` | Each predictor's `column` and first `step`, in the order that they enter. Those that share a step are ordered by size, which is only a guess at which came first, so raise `steps` if that matters. |
+| `path.entries` | Each predictor's `column` and first `step`, in the order that they enter. |
 | `path.fits[step]` | A `Fit` to all the rows, in your units: `penalty`, `intercept`, `coefficients`, `predictors()` and `predict(row)`. Its `screening` says whether each column was `:kept`, `:skipped`, or screened out and then `:recalled`. |
 
 | Option | Default | What it does |
@@ -52,6 +52,12 @@ The second sum leaves out the intercept and the required columns, and standard d
 A fit is a minimum only to within `tolerance`. If two columns agree to about eight digits or more, as a start time and an end time can, an effect of their difference may be missed or may not converge. Pass the difference as a column instead.
 
 Each fit starts from the last, screens columns by the sequential strong rule, and runs coordinate descent on the rest. If that's slow, a linear solve on the predictors in use speeds it up. Ten folds of a 100 × 500 table take about 0.2 s for the lasso, and up to a few seconds for an elastic net on nearly identical columns (bench/main.stet). Tens of thousands of nearly identical columns can take minutes, and longer with few `steps` than with many.
+
+### The entry order
+Among predictors that share a first step, required ones come first, by column. The others are listed by the penalty at which each really enters, strongest first, even if they're already in at step 0. That's found by fitting more penalties between the steps. Those fits aren't returned, but they use your options, and like any other they fail the call if they don't converge. The limits are:
+- If two entry penalties are within 0.1% of each other, or `tolerance` can't tell them apart, they may be in either order.
+- If a predictor enters more than once between two steps, any of those entries may count.
+- A predictor that's in no returned fit isn't listed.
 
 ## What's proved and what's tested
 Proved for every call:

@@ -1,9 +1,9 @@
-// Times ten-fold cross-validation of a hundred penalties, on tables of several shapes.
+// Times ten-fold cross-validation on tables of several shapes.
 import random
 import sparsepath { Options, cross_validate }
 
 // Each column has the given correlation with the one before it, as in a spectrum.
-fn time(height: Size, width: Size, correlation: F64, lasso_share: F64) {
+fn time(height: Size, width: Size, correlation: F64, lasso_share: F64, steps: Int = 100) {
   var rng = random.new(1), rows = List<List<F64>>(), outcomes = List<F64>()
   for _ in 0..height {
     var row = List<F64>(), value = rng.normal()
@@ -16,10 +16,10 @@ fn time(height: Size, width: Size, correlation: F64, lasso_share: F64) {
     rows.push(row)
   }
 
-  label = "{height} x {width}, correlation {correlation}, lasso share {lasso_share}"
+  label = "{height} x {width}, correlation {correlation}, lasso share {lasso_share}, {steps} steps"
   folds = List.filled_by(height, row => row % 10)
   start = Clock.monotonic()
-  selection = cross_validate(rows, outcomes, folds, Options { lasso_share }) catch problem {
+  selection = cross_validate(rows, outcomes, folds, Options { lasso_share, steps }) catch problem {
     Console.print("{label}: {problem}")
     return
   }
@@ -30,7 +30,9 @@ fn time(height: Size, width: Size, correlation: F64, lasso_share: F64) {
 
 fn main() {
   for lasso_share in [1.0, 0.5, 0.05] {
-    for correlation in [0.0, 0.9, 0.9999] { time(100, 500, correlation, lasso_share) }
+    for correlation in [0.0, 0.9, 0.9999] {
+      for steps in [100, 5] { time(100, 500, correlation, lasso_share, steps) }
+    }
   }
 
   time(200, 10_000, 0.5, 1.0)

@@ -8,7 +8,7 @@ import ./problem { Problem }
 import ./vectors { subtract_multiple }
 
 // The search for one fit. It may take several descents, which share a budget of sweeps.
-pub data Search { penalty: Penalty, tolerance: F64, sweeps_left: Int }
+pub data Search { penalty: Penalty, tolerance: F64, sweeps_left: Int, has_jumped: Bool = false }
 
 // Changes the coefficients of the `candidates` until all of them are balanced.
 pub fn Search.descend(edit self, design: Design, candidates: [Int], edit coefficients: [F64]) {
@@ -29,6 +29,7 @@ pub fn Search.descend(edit self, design: Design, candidates: [Int], edit coeffic
     if sweeps_since_jump >= newton.cost_in_sweeps(design, active_count, candidates.size) {
       newton.jump(design, @penalty, edit coefficients, edit residuals)
       sweeps_since_jump = 0
+      @has_jumped = true
     }
   }
 

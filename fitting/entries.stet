@@ -2,6 +2,9 @@
 
 import ./design { Design }
 import ./fit { Fit }
+import ./options { Options }
+import ./ranking { Walk }
+import ./screening { Solution }
 
 // The first step at which a column is in the model. It may leave again later.
 pub data Entry { column: Int, step: Int }
@@ -33,33 +36,41 @@ spec fn is_first_step(fits: [Fit], column: Int, step: Int) -> Bool {
     and every earlier in 0..step { not is_in_model(fits[earlier], column) }
 }
 
-pub fn entry_order(design: Design, fits: [Fit]) -> List<Entry> {
+// `solutions` has the one that the path started from, and then one for each fit.
+pub fn entry_order(
+  design: Design,
+  options: Options,
+  fits: [Fit],
+  solutions: [Solution],
+) -> List<Entry> {
   require every fit in fits { fit.coefficients.size == design.columns.size }
+  require solutions.size == fits.size + 1
 
-  claim is_entry_order(result, fits, design.columns.size)
+  claim if succeeds { is_entry_order(result, fits, design.columns.size) }
+
+  first_steps = List.filled_by(design.columns.size, column => {
+    fits.find_where(fit => fit.coefficients[column] != 0.0)
+  })
 
   var entries = List<Entry>()
-  for column in 0..design.columns.size {
-    invariant every other in 0..design.columns.size {
-      entries.count(entry => entry.column == other)
-        == if other < column and ever_enters(fits, other) { 1 } else { 0 }
+  for step in 0..fits.size {
+    // Required columns were there from the start.
+    var waiting = List<Int>()
+    for column, first_step in first_steps {
+      if first_step != step { continue }
+      if design.is_required[column] {
+        entries.push(Entry { column, step })
+      } else {
+        waiting.push(column)
+      }
     }
 
-    step = fits.find_where(fit => fit.coefficients[column] != 0.0) else continue
-    entries.push(Entry { column, step })
+    var walk = Walk { behind: solutions[step], ahead: [solutions[step + 1]] }
+    while not waiting.is_empty() {
+      next = walk.next_to_enter(design, options, waiting)
+      entries.push(Entry { column: waiting.remove(next), step })
+    }
   }
 
-  // The sorts are stable, so the first one orders the entries that share a step.
-  entries.sort_by(entry => -head_start(design, fits[entry.step], entry.column))
-  entries.sort_by(entry => entry.step)
   entries
-}
-
-// Required columns were there from the start. Of the others that entered since the last step, the
-// one whose effect has grown most probably came first.
-fn head_start(design: Design, fit: Fit, column: Int) -> F64 {
-  require 0 <= column < design.columns.size and fit.coefficients.size == design.columns.size
-
-  if design.is_required[column] { return F64.infinity() }
-  fit.coefficients[column].abs() * design.columns[column].spread
 }

@@ -66,22 +66,33 @@ pub fn trace_path(rows: [List<F64>], outcomes: [F64], options: Options) -> FitPa
   claim if succeeds { has_right_penalties(result, options) }
   claim if succeeds { are_rechecked(result.fits, rows, outcomes, options) }
 
+  Trace { design, fits, solutions } = trace_fits(rows, outcomes, options)
+  entries = entry_order(design, options, fits, solutions)
+  FitPath { fits, entries }
+}
+
+// A path without its entry order, which takes more fits, and which a fold has no use for.
+// `solutions` has the one that the path starts from, and then one for each fit.
+pub data Trace { design: Design, fits: List<Fit>, solutions: List<Solution> }
+
+pub fn trace_fits(rows: [List<F64>], outcomes: [F64], options: Options) -> Trace {
   options.validate()
   design = Design.new(rows, outcomes, options.required)
 
-  var solution = required_only(design, options), fits = List<Fit>()
-  penalties = options.penalties else automatic_penalties(design, solution.penalty.lasso, options)
+  start = required_only(design, options)
+  penalties = options.penalties else automatic_penalties(design, start.penalty.lasso, options)
+  var fits = List<Fit>(), solutions: List<Solution> = [start]
   for step, penalty in penalties {
     invariant identical(fits.map(fit => fit.penalty), penalties[..step])
     invariant every fit in fits { is_rechecked(fit, design, options) }
 
     scaled = standardized_penalty(design, penalty, options.lasso_share)
-    solution = solve(design, solution, scaled, options.tolerance, options.max_sweeps)
+    solution = solve(design, solutions[step], scaled, options.tolerance, options.max_sweeps)
     fits.push(Fit.of(design, solution, penalty))
+    solutions.push(solution)
   }
 
-  entries = entry_order(design, fits)
-  FitPath { fits, entries }
+  Trace { design, fits, solutions }
 }
 
 pub fn FitPath.penalties(self) -> List<F64> { @fits.map(fit => fit.penalty) }

@@ -4,6 +4,7 @@
 import math
 import ./descent { Search, residuals_of }
 import ./design { Design }
+import ./newton
 import ./penalty { Penalty }
 
 // What the screen did with a column, for one fit.
@@ -18,7 +19,12 @@ pub data Solution {
   coefficients: List<F64>,
   pulls: List<F64>,
   screening: List<Screening>,
+  needed_jump: Bool = false,  // Whether the descent was too slow to find it alone.
 } where pulls.size == coefficients.size and screening.size == coefficients.size
+
+pub fn Solution.has_predictor(self, column: Int) -> Bool {
+  0 <= column < @coefficients.size and @coefficients[column] != 0.0
+}
 
 // No column, whether it was screened out or not, is pulled away from the coefficient that it has.
 pub spec fn is_optimal(
@@ -42,6 +48,27 @@ pub fn Solution.empty(design: Design) -> Solution {
     pulls: pulls_at(design, zeros),
     screening: List.filled(zeros.size, Screening.kept),
   }
+}
+
+// A start for a penalty that's halfway between two solutions'. Their average has the predictors of
+// both, and a jump drops those that don't belong, so it often leaves nothing for the descent to do.
+pub fn Solution.guess_between(
+  design: Design,
+  strong: Solution,
+  weak: Solution,
+  penalty: Penalty,
+) -> Solution {
+  require strong.coefficients.size == design.columns.size
+  require weak.coefficients.size == design.columns.size
+
+  var coefficients = List.filled_by(design.columns.size, column => {
+    (strong.coefficients[column] + weak.coefficients[column]) / 2.0
+  })
+
+  var residuals = residuals_of(design, coefficients)
+  newton.jump(design, penalty, edit coefficients, edit residuals)
+  pulls = pulls_at(design, coefficients)
+  Solution { penalty, coefficients, pulls, screening: List.filled(pulls.size, Screening.kept) }
 }
 
 // Finds the fit for a penalty, starting from the one before it.
@@ -71,7 +98,7 @@ pub fn solve(
     // These come from the coefficients alone, and not from the descent's running residuals.
     pulls = pulls_at(design, coefficients)
     if recheck(design, search, coefficients, pulls, edit screening) {
-      return Solution { penalty, coefficients, pulls, screening }
+      return Solution { penalty, coefficients, pulls, screening, needed_jump: search.has_jumped }
     }
   }
 }

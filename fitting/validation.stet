@@ -4,7 +4,7 @@ import math
 import ./design { are_finite }
 import ./fit { Fit }
 import ./options { Options, are_falling }
-import ./path { is_good_input, trace_path }
+import ./path { is_good_input, trace_fits }
 import ./problem { Mismatch, Problem, in_range, positive_in_range }
 
 pub data Score {
@@ -61,7 +61,7 @@ spec fn is_held_out_error(error: F64, inputs: Inputs, label: Int, step: Int) -> 
       and options.penalties is some(given)
       and identical(given, inputs.penalties)
       and identical(options, Options { ..inputs.options, penalties: options.penalties })
-      and trace_path(training.rows, training.outcomes, options) returns path
+      and trace_fits(training.rows, training.outcomes, options) returns path
       and 0 <= step < path.fits.size
       and mean_squared_error(path.fits[step], held_out) returns measured
       and identical(error, measured)
@@ -152,7 +152,7 @@ fn score_fold(
   fold_options = Options { ..options, penalties: copy penalties }
 
   (training, held_out) = split(rows, outcomes, folds, label)
-  path = trace_path(training.rows, training.outcomes, fold_options)
+  path = trace_fits(training.rows, training.outcomes, fold_options)
   var errors = List<F64>()
   for fit in path.fits { errors.push(mean_squared_error(fit, held_out)) }
 

@@ -21,10 +21,24 @@ test "stronger predictors enter first" {
   expect columns_and_steps(Options { steps: 1 }) == []
 }
 
-test "within a step, required predictors come first, and then the larger effects" {
+test "within a step, required predictors come first, by column" {
   expect columns_and_steps(Options { penalties: [0.5] }) == [(1, 0), (2, 0), (0, 0)]
   expect columns_and_steps(Options { penalties: [0.5], required: [3, 0] })
     == [(0, 0), (1, 0), (2, 0)]
+  expect columns_and_steps(Options { penalties: [0.5], required: [2, 0] })
+    == [(0, 0), (2, 0), (1, 0)]
+}
+
+test "predictors that enter just over 0.1% apart are told apart, however weak they are" {
+  weak = each(0.9, 1e-2, 1e-5)
+  effects = rows.map(row => weak * row[0] + row[1] / 100.0 + 1.0011 * weak * row[2])
+  path = trace_path(rows, effects, Options { penalties: [0.0] })
+  expect path.entries.map(entry => entry.column) == [1, 2, 0]
+}
+
+test "predictors that enter together are both listed" {
+  path = trace_path(rows, rows.map(row => row[0] - row[2]), Options { steps: 2 })
+  expect path.entries.map(entry => entry.column).sorted() == [0, 2]
 }
 
 test "a predictor that leaves and returns is listed once, at its first step" {
@@ -49,19 +63,6 @@ test "a predictor that leaves and returns is listed once, at its first step" {
   expect has_returned
 }
 
-test "entries that share a step go by their sizes at that step, whatever their signs" (seed: u64) {
-  sample = samples.correlated(seed, 15, 12, 0.7)
-  path = trace_path(sample.rows, sample.outcomes, Options { steps: 4, last_ratio: 0.01 })
-  ranks = path.entries.map(entry => {
-    values = sample.rows.map(row => row[entry.column])
-    mean = values.sum() / F64(values.size)
-    length = values.sum(value => (value - mean).powi(2)).sqrt()
-    (entry.step, -path.fits[entry.step].coefficients[entry.column].abs() * length)
-  })
-
-  expect ranks.size > 1 and ranks.is_sorted()
-}
-
 fn close_race_entries(options: Options) -> List<(Int, Int)> {
   sample = samples.close_race()
   trace_path(sample.rows, sample.outcomes, options).entries.map(entry => (entry.column, entry.step))
@@ -80,6 +81,16 @@ test "predictors that are already in at step 0 are listed as they entered" {
   [fit] = trace_path(sample.rows, sample.outcomes, options).fits else panic("one step")
   expect fit.intercept.to_fixed(4) == "10.3529"
   expect fit.coefficients.map(value => value.to_fixed(4)) == ["0.4162", "-1.0950", "-1.4035"]
+}
+
+test "the order is found across any gap between penalties, and with any share for the lasso" {
+  sample = samples.close_race()
+  small = sample.outcomes.map(outcome => outcome * 1e-9)
+  path = trace_path(sample.rows, small, Options { penalties: [F64.max_value(), 0.0] })
+  expect path.entries.map(entry => entry.column) == [1, 2, 0]
+
+  nearly_ridge = Options { penalties: [0.5], lasso_share: each(1e-9, 1e-300, 5e-324) }
+  expect columns_and_steps(nearly_ridge) == [(1, 0), (2, 0), (0, 0)]
 }
 
 // Fits at penalties that are 0.1% apart, from `strong` down to `weak`.
