@@ -2,14 +2,13 @@
 
 ## Open questions about the spec
 The figures behind each are in REVIEWS.md.
-1. **Should the lasso keep only one of several copies of a column?** Today it usually splits the effect between them, so the model lists more predictors than it needs. The alternative is to keep only the first copy.
-2. **Should nearly dependent required columns be refused by name?** Today a difference between them that's below `tolerance` is ignored without warning, and one just above it can fail with `:not_converged`.
-3. **Should the model with only the required predictors be scored as such?** Today each fold uses the whole table's penalties, so a fold's first fit can hold predictors that the returned one doesn't. The alternative is a first penalty that keeps them out of every fold too.
+1. **Should nearly dependent required columns be refused by name?** Today a difference between them that's below `tolerance` is ignored without warning, and one just above it can fail with `:not_converged`.
+2. **Should the model with only the required predictors be scored as such?** Today each fold uses the whole table's penalties, so a fold's first fit can hold predictors that the returned one doesn't. The alternative is a first penalty that keeps them out of every fold too.
 
 ## Rules that must always hold
 1. A predictor that's left out has a coefficient of exactly zero.
 2. A predictor that I marked as required is never screened out.
-3. Screening never costs me a predictor: every column is rechecked before a fit is accepted.
+3. Screening never costs me a predictor: every column, a left-out copy too, is rechecked before a fit is accepted.
 4. The recommended penalty is the strongest whose error is within one standard error of the best.
 5. A row is never scored by a model that was fitted or scaled on that row.
 6. The entry order lists each predictor that enters once, at the first step where it's in the model.
@@ -18,6 +17,7 @@ The figures behind each are in REVIEWS.md.
 9. The penalties fall from step to step, and each fit has one score, with its penalty.
 10. My options apply to every fit, including the folds'.
 11. Of two predictors that share a step, the one that enters at the stronger penalty is listed first, within README.md's limits.
+12. A lasso fit never uses two copies of a column, unless I required both.
 
 ## Other rules
 - A required predictor has no penalty, so the path starts from the required predictors alone instead of from none.
@@ -28,4 +28,6 @@ The figures behind each are in REVIEWS.md.
 - If no column would ever enter, to within `tolerance`, as when the outcomes are constant or every column is required, the automatic path is a single fit with a penalty of 0.
 - A result that overflows a float is a failure. So is a coefficient, an automatic penalty or an error that underflows, but an intercept or a prediction may be as small as it likes.
 - If steps tie for the lowest error, the one with the strongest penalty is the best, and its standard error sets the limit.
-- If columns are copies of each other, several lasso fits are equally good, and the result is one of them. So a required column that other required ones already account for can have a coefficient of zero, and then isn't in the entry order.
+- A left-out copy has no say in the automatic penalties.
+- A copy of a lower-numbered column is left out even if that one is left out too.
+- A required column that other required ones already account for can have a coefficient of zero, and then isn't in the entry order.

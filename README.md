@@ -59,6 +59,17 @@ Among predictors that share a first step, required ones come first, by column. T
 - If a predictor enters more than once between two steps, any of those entries may count.
 - A predictor that's in no returned fit isn't listed.
 
+### Copies of a column
+Two columns are copies if one is a nonzero multiple of the other plus a constant, as with Celsius and Fahrenheit. With a `lasso_share` of 1, a column that isn't required is left out if it's a copy of a required column or of a lower-numbered one. In every fit it's `:skipped`, with a coefficient of exactly zero, so it isn't in the entry order. Each fold judges this on the rows that it's fitted to. An elastic net shares an effect among copies.
+
+Copies have to match to within floating-point rounding. With both scaled to a mean of 0, a standard deviation of 1 and the same sign, the root mean square of their difference is at most the sum of their roundings. A column's rounding is
+
+    min((16 * root_mean_square / sd + n) * 2.2e-16, 0.001)
+
+So on a small table they agree to about 14 digits, and a conversion that was rounded to a few decimals is an ordinary column. The limit of 0.001 keeps a column that varies only in its last digits from passing for a copy of others.
+
+A left-out copy is rechecked on its own values, like any column. It has to be within `tolerance`, or if that's smaller, within twice the roundings that lie between it and the column that stays. With the default `tolerance`, that only matters for values some 100,000 times their standard deviation, or for a million rows.
+
 ## What's proved and what's tested
 Proved for every call:
 - Nothing in the package panics, short of running out of memory, and `trace_path` and `cross_validate` always end.

@@ -1,6 +1,7 @@
 // Checks the caller's table, and puts it in the form that the solver works on.
 
 import math
+import ./copies { find_copies }
 import ./problem { Cell, Mismatch, Problem, in_range }
 import ./vectors { largest_magnitude }
 
@@ -17,10 +18,22 @@ pub type Design {
   pub readonly columns: List<Standardized>,
   pub readonly is_required: List<Bool>,
   pub readonly outcomes: Standardized,
-} where is_required.size == columns.size and outcomes.values.size > 0
+
+  // For each copy that the lasso leaves out, how far rounding may have moved it from its original.
+  pub readonly drifts: List<F64?>,
+}
+  where is_required.size == columns.size
+    and drifts.size == columns.size
+    and outcomes.values.size > 0
   claim every column in @columns { column.values.size == @outcomes.values.size }
 
 pub fn Design.height(self) -> Size { @outcomes.values.size }
+
+pub fn Design.is_left_out(self, column: Int) -> Bool {
+  require 0 <= column < @columns.size
+
+  @drifts[column] is not none
+}
 
 // The table is a rectangle of finite numbers, with a finite outcome for each row, and it has each
 // required column.
@@ -36,7 +49,12 @@ pub spec fn are_finite(numbers: [F64]) -> Bool {
   every number in numbers { number.is_finite() }
 }
 
-pub fn Design.new(rows: [List<F64>], outcomes: [F64], required: [Int]) -> Design {
+pub fn Design.new(
+  rows: [List<F64>],
+  outcomes: [F64],
+  required: [Int],
+  is_lasso: Bool = false,
+) -> Design {
   claim if succeeds { is_good_table(rows, outcomes, required) }
   claim if is_good_table(rows, outcomes, required) { succeeds or fails :out_of_range }
   claim if succeeds { result.columns.size == rows[0].size }
@@ -50,11 +68,15 @@ pub fn Design.new(rows: [List<F64>], outcomes: [F64], required: [Int]) -> Design
     if not (0 <= column < width) { fail Problem.no_such_column(column) }
   }
 
-  Design {
-    columns: List.filled_by(width, column => standardize(rows.map(row => row[column]))),
-    is_required: List.filled_by(width, column => required.has(column)),
-    outcomes: standardize(outcomes),
+  columns = List.filled_by(width, column => standardize(rows.map(row => row[column])))
+  is_required = List.filled_by(width, column => required.has(column))
+  drifts = if is_lasso {
+    find_copies(columns, is_required, rows.size)
+  } else {
+    List<F64?>.filled(width, none)
   }
+
+  Design { columns, is_required, outcomes: standardize(outcomes), drifts }
 }
 
 pub spec fn Design.has_columns(self, columns: [Int]) -> Bool {

@@ -7,7 +7,6 @@ import ./options { Options, are_falling, are_good_options }
 import ./penalty { Penalty }
 import ./problem { positive_in_range }
 import ./screening { Solution, is_optimal, solve }
-import ./vectors { largest_magnitude }
 
 pub data FitPath {
   fits: List<Fit>,       // One for each step, from the strongest penalty to the weakest.
@@ -38,7 +37,7 @@ pub spec fn are_rechecked(
 ) -> Bool {
   opaque
 
-  Design.new(rows, outcomes, options.required) returns design
+  Design.new(rows, outcomes, options.required, options.lasso_share == 1.0) returns design
     and every fit in fits { is_rechecked(fit, design, options) }
 }
 
@@ -77,7 +76,7 @@ pub data Trace { design: Design, fits: List<Fit>, solutions: List<Solution> }
 
 pub fn trace_fits(rows: [List<F64>], outcomes: [F64], options: Options) -> Trace {
   options.validate()
-  design = Design.new(rows, outcomes, options.required)
+  design = Design.new(rows, outcomes, options.required, options.lasso_share == 1.0)
 
   start = required_only(design, options)
   penalties = options.penalties else automatic_penalties(design, start.penalty.lasso, options)
@@ -101,7 +100,12 @@ pub fn FitPath.penalties(self) -> List<F64> { @fits.map(fit => fit.penalty) }
 fn required_only(design: Design, options: Options) -> Solution {
   empty = Solution.empty(design)
   var solution = solve(design, empty, empty.penalty, options.tolerance, options.max_sweeps)
-  solution.penalty.lasso = largest_magnitude(solution.pulls)
+  solution.penalty.lasso = 0.0
+  for column, pull in solution.pulls {
+    if design.is_left_out(column) { continue }
+    solution.penalty.lasso = max(solution.penalty.lasso, pull.abs())
+  }
+
   solution
 }
 

@@ -10,7 +10,7 @@ import ./penalty { Penalty }
 // What the screen did with a column, for one fit.
 pub type Screening =
   | kept      // The descent worked on it.
-  | skipped   // It was screened out, and the recheck agreed.
+  | skipped   // It was screened out or left out as a copy, and the recheck agreed.
   | recalled  // It was screened out, and the recheck brought it back.
 
 // A fit in standardized units, with an item in each list for each column.
@@ -34,9 +34,21 @@ pub spec fn is_optimal(
   tolerance: F64,
 ) -> Bool {
   coefficients.size == design.columns.size and every column in 0..coefficients.size {
-    penalty.on(design, column)
-      .is_balanced(coefficients[column], pulls_at(design, coefficients)[column], tolerance)
+    penalty.on(design, column).is_balanced(
+      coefficients[column],
+      pulls_at(design, coefficients)[column],
+      tolerance_for(design, column, tolerance),
+    )
   }
+}
+
+// A left-out copy's pull differs from its original's by up to its drift, and nothing can mend that.
+// So it gets more room if its drift would take up over half of the tolerance.
+fn tolerance_for(design: Design, column: Int, tolerance: F64) -> F64 {
+  require 0 <= column < design.columns.size
+
+  drift = design.drifts[column] else return tolerance
+  max(tolerance, 2.0 * drift)
 }
 
 // The model with no predictors, from which a path sets out.
@@ -97,9 +109,13 @@ pub fn solve(
 
     // These come from the coefficients alone, and not from the descent's running residuals.
     pulls = pulls_at(design, coefficients)
-    if recheck(design, search, coefficients, pulls, edit screening) {
+    if recheck(design, penalty, tolerance, coefficients, pulls) {
       return Solution { penalty, coefficients, pulls, screening, needed_jump: search.has_jumped }
     }
+
+    // If only a left-out copy is unbalanced, its original has to leave room for its drift.
+    has_work = recall(design, search, coefficients, pulls, edit screening)
+    if not has_work { search.tolerance = tolerance / 2.0 }
   }
 }
 
@@ -121,6 +137,8 @@ fn screen(design: Design, previous: Solution, penalty: Penalty) -> List<Screenin
 
   threshold = 2.0 * penalty.lasso - previous.penalty.lasso
   List.filled_by(design.columns.size, column => {
+    if design.is_left_out(column) { return Screening.skipped }
+
     is_in_use = design.is_required[column] or previous.coefficients[column] != 0.0
     if is_in_use or previous.pulls[column].abs() >= threshold { Screening.kept } else { :skipped }
   })
@@ -139,8 +157,33 @@ fn candidates(screening: [Screening]) -> List<Int> {
   columns
 }
 
-// Returns whether every column is balanced, and recalls the skipped ones that aren't.
+// Returns whether every column is balanced.
 fn recheck(
+  design: Design,
+  penalty: Penalty,
+  tolerance: F64,
+  coefficients: [F64],
+  pulls: [F64],
+) -> Bool {
+  require coefficients.size == design.columns.size and pulls.size == coefficients.size
+
+  claim result == every column in 0..coefficients.size {
+    penalty.on(design, column)
+      .is_balanced(coefficients[column], pulls[column], tolerance_for(design, column, tolerance))
+  }
+
+  for column, coefficient in coefficients {
+    allowed = tolerance_for(design, column, tolerance)
+    if not penalty.on(design, column).is_balanced(coefficient, pulls[column], allowed) {
+      return false
+    }
+  }
+
+  true
+}
+
+// Returns whether any column that may move is unbalanced, and recalls the skipped ones that are.
+fn recall(
   design: Design,
   search: Search,
   coefficients: [F64],
@@ -150,25 +193,22 @@ fn recheck(
   require coefficients.size == design.columns.size
   require pulls.size == coefficients.size and screening.size == coefficients.size
 
-  claim result == every column in 0..coefficients.size {
-    search.penalty.on(design, column)
-      .is_balanced(coefficients[column], pulls[column], search.tolerance)
-  }
-
   claim every column in 0..screening.size {
     (old screening)[column] is :skipped or screening[column] == (old screening)[column]
   }
 
-  var is_accepted = true
+  var has_work = false
   for column, coefficient in coefficients {
+    if design.is_left_out(column) { continue }
+
     penalty = search.penalty.on(design, column)
     if penalty.is_balanced(coefficient, pulls[column], search.tolerance) { continue }
 
-    is_accepted = false
+    has_work = true
     if screening[column] is :skipped { screening[column] = :recalled }
   }
 
-  is_accepted
+  has_work
 }
 
 fn pulls_at(design: Design, coefficients: [F64]) -> List<F64> {

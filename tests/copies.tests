@@ -99,3 +99,15 @@ test "a fold leaves out a column that's a copy on just the rows that it's fitted
   found = cross_validate(sample.rows, sample.outcomes, folds, options).scores[0]
   expect found.fold_errors[held_out].is_near(expected.fold_errors[held_out], 1e-6)
 }
+
+test "a conversion that was rounded to a few decimals is an ordinary column" {
+  thirds = with_column([1.333, 0.667, 1.667, 0.0, 1.333, 1.0])
+  path = trace_path(thirds.rows, thirds.rows.map(row => row[3]))
+  expect path.entries[0].column == 3
+}
+
+test "a coarse copy of a required column doesn't make a path of its rounding" {
+  sample = with_column(fahrenheit.map(value => value + 1e12))
+  expect trace_path(sample.rows, sample.outcomes, Options { required: [0, 1, 2] }).penalties()
+    == [0.0]
+}

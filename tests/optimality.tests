@@ -151,3 +151,23 @@ test "a wide table of nearly identical columns converges with no penalty at all"
     else panic("one step")
   for at, row in rows { expect fit.predict(row).is_near(outcomes[at], 1e-2) }
 }
+
+test "a left-out copy meets the tolerance too, though its original only just does" {
+  // Rounding gives the copy a pull that's about 1e-12 from the original's, to one side or the
+  // other.
+  var sample = samples.correlated(u64(each(0..8)), 10, 7, 0.0)
+  for edit row in sample.rows { row = [row[0], row[0] + 5e4] }
+
+  entry = trace_path(sample.rows, sample.outcomes).fits[0].penalty
+  edge = entry - 0.9999e-9 * covariance(sample.outcomes, sample.outcomes).sqrt()
+  fit = trace_path(sample.rows, sample.outcomes, Options { penalties: [edge] }).fits[0]
+  expect fit.coefficients[1] == 0.0 and fit.screening[1] == :skipped
+  expect_minimum(sample, Options {}, fit)
+
+  // So the original has to enter just when the copy would have by itself.
+  alone = trace_path(sample.rows.map(row => copy row[1..]), sample.outcomes, Options {
+    penalties: [edge],
+  })
+
+  expect fit.predictors() == alone.fits[0].predictors()
+}
