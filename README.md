@@ -74,7 +74,7 @@ A left-out copy is rechecked on its own values, like any column. It has to be wi
 Proved for every call:
 - Nothing in the package panics, short of running out of memory, and `trace_path` and `cross_validate` always end.
 - A bad table, bad outcomes, bad folds or a bad option is refused. Good input is never called bad: it can only fail with `:not_converged` or `:out_of_range`.
-- Every fit, in the folds too, is searched for with your `tolerance` and `max_sweeps`.
+- Every fit, in the folds and for the entry order too, is searched for with your `tolerance` and `max_sweeps`.
 
 Proved for every call that returns a result:
 - A required predictor is never screened out.
@@ -83,13 +83,16 @@ Proved for every call that returns a result:
 - There's one score for each fit, with that fit's penalty.
 - No row is scored by a model that was fitted or scaled on it. Each fold's error is measured on exactly that fold's rows, by a path that was traced from exactly the other rows, with your options. The folds all use the returned path's penalties, and automatic ones are chosen from the whole table.
 - Of the scores returned, `best` is the first with the lowest error, and `recommended` has the strongest penalty within one standard error of it. `model()` is the fit with that penalty. Every error and standard error is finite.
-- The entry order lists each predictor that enters exactly once, at its first step, in order of steps. One that enters and leaves between two steps isn't seen.
+- The entry order lists each predictor that enters exactly once, at its first step, in order of steps.
+- Within a step, required predictors come first, by column. Another is only listed before a second if a rechecked fit has it while the second has yet to enter, at that penalty or one that ties with it.
+- A copy that was found is `:skipped`, and exactly zero, in every fit. A column is only left out that way by the lasso, if it isn't required, and if it compares as a copy of a required or lower-numbered one.
 
-Checked on every call: a fit is accepted only when every column, screened out or not, meets its optimality condition on freshly computed residuals. It's proved that each fit you get has coefficients that passed that check, on your table, at that fit's penalty and with your options, and that were then only rescaled to your units.
+Checked on every call: a fit is accepted only when every column, even one that's screened out or left out as a copy, meets its optimality condition on freshly computed residuals. It's proved that each fit you get has coefficients that passed that check, on your table, at that fit's penalty and with your options, and that were then only rescaled to your units.
 
 The proofs stop at the arithmetic, which the claims share with the code, and they assume that Stet's library does what it says. These are only tested:
 - That the standardizing, the condition and the intercept are right, so that fits minimize the objective above, with exact zeros for the columns that the penalty leaves out. The tests recompute the condition independently, in the caller's units.
 - The arithmetic of predictions, errors and standard errors. The tests compare it with a plain version, on drawn tables with shuffled folds of unequal size.
 - The values of the automatic penalties, and when there's just one.
-- The order of predictors that enter at the same step.
+- That the fits behind the order within a step lie between that step's penalty and the one before, and what counts as a tie. The tests compare the order with a path whose penalties are 0.1% apart.
+- That every copy is found, how two columns are compared, and the room that a copy's recheck has for rounding.
 - That fits converge, in few sweeps even on wide tables, that the search counts its sweeps correctly, that `:out_of_range` comes only for extreme numbers, and which `Problem` a bad input gets.

@@ -40,7 +40,8 @@ pub fn trace_path(rows: [List<F64>], outcomes: [F64], options: Options = Options
   claim if is_good { succeeds or fails :not_converged | :out_of_range }
 
   claim if succeeds { path.is_sound(result, options.required, rows[0].size) }
-  claim if succeeds { path.has_right_penalties(result, options) }
+  claim if succeeds { path.has_right_penalties(result.fits, options) }
+  claim if succeeds { path.has_true_order(result, rows, outcomes, options) }
   claim if succeeds { path.are_rechecked(result.fits, rows, outcomes, options) }
   claim before screening.solve(_, _, _, tolerance, max_sweeps) {
     identical(tolerance, options.tolerance) and max_sweeps == options.max_sweeps
@@ -66,7 +67,8 @@ pub fn cross_validate(
   claim if is_good { succeeds or fails :not_converged | :out_of_range }
 
   claim if succeeds { path.is_sound(result.path, options.required, rows[0].size) }
-  claim if succeeds { path.has_right_penalties(result.path, options) }
+  claim if succeeds { path.has_right_penalties(result.path.fits, options) }
+  claim if succeeds { path.has_true_order(result.path, rows, outcomes, options) }
   claim if succeeds {
     path.are_rechecked(result.path.fits, rows, outcomes, options)
   }

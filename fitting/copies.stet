@@ -31,6 +31,17 @@ fn gives_way(is_required: [Bool], column: Int, other: Int) -> Bool {
   not is_required[column] and (is_required[other] or other < column)
 }
 
+// The column isn't required, and it's a copy of one that is, or of a lower-numbered one.
+pub spec fn is_redundant(columns: [Standardized], is_required: [Bool], column: Int) -> Bool {
+  if not (0 <= column < columns.size and is_required.size == columns.size) { return false }
+
+  not is_required[column] and any other, original in columns {
+    (is_required[other] or other < column)
+      and original.values.size == columns[column].values.size
+      and are_copies(columns[column], original)
+  }
+}
+
 // Returns a drift for each column that's left out, and none for the others. That's how far rounding
 // may have moved it from a column that stays, which it may copy by way of others that don't.
 pub fn find_copies(columns: [Standardized], is_required: [Bool], height: Size) -> List<F64?> {
@@ -38,6 +49,9 @@ pub fn find_copies(columns: [Standardized], is_required: [Bool], height: Size) -
   proved require every column in columns { column.values.size == height }
 
   claim result.size == columns.size
+  claim every column, drift in result {
+    drift is none or is_redundant(columns, is_required, column)
+  }
 
   marks = marks_of(columns, height)
   sorted = marks.sorted_by(mark => mark.extent)

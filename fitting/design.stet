@@ -1,7 +1,7 @@
 // Checks the caller's table, and puts it in the form that the solver works on.
 
 import math
-import ./copies { find_copies }
+import ./copies { find_copies, is_redundant }
 import ./problem { Cell, Mismatch, Problem, in_range }
 import ./vectors { largest_magnitude }
 
@@ -27,12 +27,28 @@ pub type Design {
     and outcomes.values.size > 0
   claim every column in @columns { column.values.size == @outcomes.values.size }
 
+  // A column is only left out for the sake of a copy, and never if it's required.
+  claim every column, drift in @drifts {
+    drift is none or is_redundant(@columns, @is_required, column)
+  }
+
 pub fn Design.height(self) -> Size { @outcomes.values.size }
 
 pub fn Design.is_left_out(self, column: Int) -> Bool {
   require 0 <= column < @columns.size
 
   @drifts[column] is not none
+}
+
+// There's a coefficient for each column, and a left-out copy's is zero.
+pub spec fn Design.allows(self, coefficients: [F64]) -> Bool {
+  opaque
+
+  claim if result { coefficients.size == @columns.size }
+
+  coefficients.size == @columns.size and every column, coefficient in coefficients {
+    if @is_left_out(column) { coefficient == 0.0 }
+  }
 }
 
 // The table is a rectangle of finite numbers, with a finite outcome for each row, and it has each
@@ -60,6 +76,10 @@ pub fn Design.new(
   claim if succeeds { result.columns.size == rows[0].size }
   claim if succeeds {
     every column, is_required in result.is_required { is_required == required.has(column) }
+  }
+
+  claim if succeeds and not is_lasso {
+    every drift in result.drifts { drift is none }
   }
 
   width = checked_width(rows)

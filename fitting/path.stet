@@ -1,12 +1,12 @@
 // Chooses the penalties, and fits them in turn, each starting from the one before.
 
 import ./design { Design, is_good_table }
-import ./entries { Entry, entry_order, is_entry_order }
+import ./entries { Entry, are_solutions_of, entry_order, is_entry_order, is_ranked }
 import ./fit { Fit, is_converted, is_screened_safely }
 import ./options { Options, are_falling, are_good_options }
 import ./penalty { Penalty }
 import ./problem { positive_in_range }
-import ./screening { Solution, is_optimal, solve }
+import ./screening { Solution, is_optimal, skips_copies, solve }
 
 pub data FitPath {
   fits: List<Fit>,       // One for each step, from the strongest penalty to the weakest.
@@ -19,8 +19,8 @@ pub spec fn is_sound(path: FitPath, required: [Int], width: Int) -> Bool {
 }
 
 // The penalties fall from step to step, and if the caller gave any, they're exactly those.
-pub spec fn has_right_penalties(path: FitPath, options: Options) -> Bool {
-  penalties = path.fits.map(fit => fit.penalty)
+pub spec fn has_right_penalties(fits: [Fit], options: Options) -> Bool {
+  penalties = fits.map(fit => fit.penalty)
   are_falling(penalties)
     and if options.penalties is some(given) {
       identical(penalties, given)
@@ -29,6 +29,7 @@ pub spec fn has_right_penalties(path: FitPath, options: Options) -> Bool {
     }
 }
 
+// Each fit passed the recheck on this table, with the copies that were found in it left out.
 pub spec fn are_rechecked(
   fits: [Fit],
   rows: [List<F64>],
@@ -39,6 +40,7 @@ pub spec fn are_rechecked(
 
   Design.new(rows, outcomes, options.required, options.lasso_share == 1.0) returns design
     and every fit in fits { is_rechecked(fit, design, options) }
+    and every fit in fits { skips_copies(design, fit.coefficients, fit.screening) }
 }
 
 // The fit is a change of units of coefficients that pass the recheck of every column, at the fit's
@@ -49,6 +51,20 @@ spec fn is_rechecked(fit: Fit, design: Design, options: Options) -> Bool {
     is_converted(design, standardized, fit.coefficients)
       and is_optimal(design, standardized, penalty, options.tolerance)
   }
+}
+
+// The entries that share a step are ranked between the solutions that these fits came from.
+pub spec fn has_true_order(
+  path: FitPath,
+  rows: [List<F64>],
+  outcomes: [F64],
+  options: Options,
+) -> Bool {
+  opaque
+
+  trace_fits(rows, outcomes, options) returns traced
+    and identical(path.fits, traced.fits)
+    and is_ranked(path.entries, traced.design, options, traced.solutions)
 }
 
 pub spec fn is_good_input(rows: [List<F64>], outcomes: [F64], options: Options) -> Bool {
@@ -62,8 +78,9 @@ pub fn trace_path(rows: [List<F64>], outcomes: [F64], options: Options) -> FitPa
   }
 
   claim if succeeds { is_sound(result, options.required, rows[0].size) }
-  claim if succeeds { has_right_penalties(result, options) }
+  claim if succeeds { has_right_penalties(result.fits, options) }
   claim if succeeds { are_rechecked(result.fits, rows, outcomes, options) }
+  claim if succeeds { has_true_order(result, rows, outcomes, options) }
 
   Trace { design, fits, solutions } = trace_fits(rows, outcomes, options)
   entries = entry_order(design, options, fits, solutions)
@@ -75,6 +92,23 @@ pub fn trace_path(rows: [List<F64>], outcomes: [F64], options: Options) -> FitPa
 pub data Trace { design: Design, fits: List<Fit>, solutions: List<Solution> }
 
 pub fn trace_fits(rows: [List<F64>], outcomes: [F64], options: Options) -> Trace {
+  claim if succeeds { is_good_input(rows, outcomes, options) }
+  claim if is_good_input(rows, outcomes, options) {
+    succeeds or fails :not_converged | :out_of_range
+  }
+
+  claim if succeeds { result.design.columns.size == rows[0].size }
+  claim if succeeds {
+    are_solutions_of(result.design, result.solutions, result.fits)
+  }
+
+  claim if succeeds {
+    every fit in result.fits { is_screened_safely(fit, options.required, rows[0].size) }
+  }
+
+  claim if succeeds { has_right_penalties(result.fits, options) }
+  claim if succeeds { are_rechecked(result.fits, rows, outcomes, options) }
+
   options.validate()
   design = Design.new(rows, outcomes, options.required, options.lasso_share == 1.0)
 
@@ -84,9 +118,16 @@ pub fn trace_fits(rows: [List<F64>], outcomes: [F64], options: Options) -> Trace
   for step, penalty in penalties {
     invariant identical(fits.map(fit => fit.penalty), penalties[..step])
     invariant every fit in fits { is_rechecked(fit, design, options) }
+    invariant every fit in fits { skips_copies(design, fit.coefficients, fit.screening) }
+    invariant solutions.size == step + 1 and fits.size == step
+    invariant every found in solutions { design.allows(found.coefficients) }
+    invariant every at, fit in fits {
+      is_converted(design, solutions[at + 1].coefficients, fit.coefficients)
+    }
 
     scaled = standardized_penalty(design, penalty, options.lasso_share)
     solution = solve(design, solutions[step], scaled, options.tolerance, options.max_sweeps)
+    prove design.allows(solution.coefficients)
     fits.push(Fit.of(design, solution, penalty))
     solutions.push(solution)
   }
@@ -98,6 +139,9 @@ pub fn FitPath.penalties(self) -> List<F64> { @fits.map(fit => fit.penalty) }
 
 // Fits just the required columns, and finds the weakest penalty that keeps the others out.
 fn required_only(design: Design, options: Options) -> Solution {
+  claim succeeds or fails :not_converged
+  claim if succeeds { design.allows(result.coefficients) }
+
   empty = Solution.empty(design)
   var solution = solve(design, empty, empty.penalty, options.tolerance, options.max_sweeps)
   solution.penalty.lasso = 0.0

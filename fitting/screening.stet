@@ -70,8 +70,9 @@ pub fn Solution.guess_between(
   weak: Solution,
   penalty: Penalty,
 ) -> Solution {
-  require strong.coefficients.size == design.columns.size
-  require weak.coefficients.size == design.columns.size
+  proved require design.allows(strong.coefficients) and design.allows(weak.coefficients)
+
+  claim design.allows(result.coefficients)
 
   var coefficients = List.filled_by(design.columns.size, column => {
     (strong.coefficients[column] + weak.coefficients[column]) / 2.0
@@ -91,7 +92,7 @@ pub fn solve(
   tolerance: F64,
   max_sweeps: Int,
 ) -> Solution {
-  require previous.coefficients.size == design.columns.size
+  proved require design.allows(previous.coefficients)
 
   claim succeeds or fails :not_converged
   claim if succeeds { is_optimal(design, result.coefficients, penalty, tolerance) }
@@ -99,10 +100,14 @@ pub fn solve(
     skips_only_unused(design, result.coefficients, result.screening)
   }
 
+  claim if succeeds { skips_copies(design, result.coefficients, result.screening) }
+  claim if succeeds { identical(result.penalty, penalty) }
+
   var search = Search { penalty, tolerance, sweeps_left: max_sweeps }
   var screening = screen(design, previous, penalty), coefficients = previous.coefficients
   loop {
     invariant skips_only_unused(design, coefficients, screening)
+    invariant skips_copies(design, coefficients, screening)
     decreases search.sweeps_left
 
     search.descend(design, candidates(screening), edit coefficients)
@@ -127,6 +132,14 @@ pub spec fn skips_only_unused(design: Design, coefficients: [F64], screening: [S
     }
     and every column in 0..screening.size {
       if screening[column] is :skipped { coefficients[column] == 0.0 }
+    }
+}
+
+pub spec fn skips_copies(design: Design, coefficients: [F64], screening: [Screening]) -> Bool {
+  design.allows(coefficients)
+    and screening.size == coefficients.size
+    and every column, verdict in screening {
+      if design.is_left_out(column) { verdict is :skipped }
     }
 }
 
@@ -194,7 +207,8 @@ fn recall(
   require pulls.size == coefficients.size and screening.size == coefficients.size
 
   claim every column in 0..screening.size {
-    (old screening)[column] is :skipped or screening[column] == (old screening)[column]
+    may_return = (old screening)[column] is :skipped and not design.is_left_out(column)
+    may_return or screening[column] == (old screening)[column]
   }
 
   var has_work = false
