@@ -1,10 +1,5 @@
 # Notes
 
-## Open questions about the spec
-The figures behind each are in REVIEWS.md.
-1. **Should nearly dependent required columns be refused by name?** Today a difference between them that's below `tolerance` is ignored without warning, and one just above it can fail with `:not_converged`.
-2. **Should the model with only the required predictors be scored as such?** Today each fold uses the whole table's penalties, so a fold's first fit can hold predictors that the returned one doesn't. The alternative is a first penalty that keeps them out of every fold too.
-
 ## Rules that must always hold
 1. A predictor that's left out has a coefficient of exactly zero.
 2. A predictor that I marked as required is never screened out.

@@ -51,6 +51,8 @@ The second sum leaves out the intercept and the required columns, and standard d
 
 A fit is a minimum only to within `tolerance`. If two columns agree to about eight digits or more, as a start time and an end time can, an effect of their difference may be missed or may not converge. Pass the difference as a column instead.
 
+A score belongs to its penalty, and each fold chooses its own predictors at that penalty. That goes for the first step too, so a fold's first fit can hold predictors that the returned one doesn't.
+
 Each fit starts from the last, screens columns by the sequential strong rule, and runs coordinate descent on the rest. If that's slow, a linear solve on the predictors in use speeds it up. Ten folds of a 100 × 500 table take about 0.2 s for the lasso, and up to a few seconds for an elastic net on nearly identical columns (bench/main.stet). Tens of thousands of nearly identical columns can take minutes, and longer with few `steps` than with many.
 
 ### The entry order
