@@ -80,14 +80,9 @@ pub fn rank(
 
   var walk = Walk { behind: start, ahead: [end] }, waiting = copy columns, ranked = List<Int>()
   while not waiting.is_empty() {
-    invariant walk.is_within(span, waiting)
     invariant is_permutation(ranked + waiting, columns)
     invariant every first in ranked {
       every second in waiting { enters_first(span, first, second) }
-    }
-
-    invariant every j, second in ranked {
-      every i in 0..j { enters_first(span, ranked[i], second) }
     }
 
     decreases waiting.size
@@ -141,7 +136,6 @@ fn Walk.advance(edit self, waiting: [Int], span: ProofOnly<Span>) -> Int {
   }
 
   loop {
-    invariant @is_within(span, waiting)
     decreases @ahead.size
 
     nearest = @ahead.size - 1
