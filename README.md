@@ -61,6 +61,8 @@ Among predictors that share a first step, required ones come first, by column. T
 - If a predictor enters more than once between two steps, any of those entries may count.
 - A predictor that's in no returned fit isn't listed.
 
+It takes one or two extra fits for each predictor that shares a step, and none in the folds. With the default `steps`, that adds up to a third to ten folds of a 100 × 500 table. A shorter path doesn't make it cheaper. So it can double or triple the time of an elastic net that's mostly ridge and has few steps, and it's most of the time for `penalties: [0.0]`, though at that size both stay under a second. It nearly doubles the time for a 5,000 × 500 table.
+
 ### Copies of a column
 Two columns are copies if one is a nonzero multiple of the other plus a constant, as with Celsius and Fahrenheit. With a `lasso_share` of 1, a column that isn't required is left out if it's a copy of a required column or of a lower-numbered one. In every fit it's `:skipped`, with a coefficient of exactly zero, so it isn't in the entry order. Each fold judges this on the rows that it's fitted to. An elastic net shares an effect among copies.
 

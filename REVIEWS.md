@@ -8,8 +8,8 @@ Times are for ten folds.
 1. **A lasso on a wide table took minutes, or failed.** 20 × 900 spectra took 39 s with the default options, and 20 × 5,000 ran past 100 s. With `steps: 10`, 40 × 20,000 independent columns failed with `:not_converged` after 70 s, though 100 steps took 1.3 s. Each now takes under a second.
 2. **An elastic net with many more predictors than rows took minutes.** With `lasso_share: 0.5`, 20 × 900 spectra took 74 s, and 20 × 5,000 ran past 100 s. They now take 1.1 s and 2.3 s.
 
-### For the owner to decide
-The first four are NOTES.md's open questions.
+### Put to the owner
+The first two have since been fixed, and the owner chose to leave the others.
 1. **The order within a step can be wrong.** On 40 × 200 tables with the default options, the first five entries differed from a fine path's in 5 of 100 tables. With a correlation of 0.9 between neighbors it was 12 of 100, and in one the very first differed.
 2. **Copies of a column enter together.** With the three real predictors each repeated in other units or signs, the recommended model held both of some pair in 50 of 50 tables. In one it had 7 predictors in place of 4. Each such fit is a minimum.
 3. **Nearly dependent required columns.** Take start and end times spread over a year, and an outcome that depends on the duration. Durations up to 1 s were found. Up to 0.1 s the call failed with `:not_converged`. Up to 0.01 s it succeeded and missed the effect, which is within `tolerance`. Of 1,200 deliberately hard calls, about one in eight didn't converge, before the fixes and after, and nearly all had such columns. Which ones fail depends on rounding.
