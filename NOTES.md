@@ -1,18 +1,20 @@
 # Notes
 
 ## Rules that must always hold
+These hold for both numeric and yes-or-no outcomes.
 1. A predictor that's left out has a coefficient of exactly zero.
 2. A predictor that I marked as required is never screened out.
 3. Screening never costs me a predictor: every column, a left-out copy too, is rechecked before a fit is accepted.
 4. The recommended penalty is the strongest whose error is within one standard error of the best.
 5. A row is never scored by a model that was fitted or scaled on that row.
 6. The entry order lists each predictor that enters once, at the first step where it's in the model.
-7. Bad input, or a fit that doesn't converge, is a failure and never a wrong answer.
+7. Bad input, a fit that doesn't converge, or separation by columns that have no penalty, is a failure and never a wrong answer, within README.md's limit on separation.
 8. Good input is never refused as bad, and no input causes a panic.
 9. The penalties fall from step to step, and each fit has one score, with its penalty.
 10. My options apply to every fit, including the folds'.
 11. Of two predictors that share a step, the one that enters at the stronger penalty is listed first, within README.md's limits.
 12. A lasso fit never uses two copies of a column, unless I required both.
+13. A predicted probability is never below 0, above 1 or NaN.
 
 ## Other rules
 - A required predictor has no penalty, so the path starts from the required predictors alone instead of from none.
@@ -21,8 +23,10 @@
 - A missing value (NaN) or an infinity in the table or the outcomes is refused, and never filled in.
 - A column whose values are the same, or differ only in their last two or three bits, has a coefficient of zero even if it's required. The intercept stands for it.
 - If no column would ever enter, to within `tolerance`, as when the outcomes are constant or every column is required, the automatic path is a single fit with a penalty of 0.
-- A result that overflows a float is a failure. So is a coefficient, an automatic penalty or an error that underflows, but an intercept or a prediction may be as small as it likes.
+- A result that overflows a float is a failure. So is a coefficient, an automatic penalty or a squared error that underflows, but an intercept or a prediction may be as small as it likes. Log-odds that overflow are a failure too, and a deviance below about 1e-16 counts as 0.
 - If steps tie for the lowest error, the one with the strongest penalty is the best, and its standard error sets the limit.
 - A left-out copy has no say in the automatic penalties.
 - A copy of a lower-numbered column is left out even if that one is left out too.
 - A required column that other required ones already account for can have a coefficient of zero, and then isn't in the entry order.
+- Bad folds for yes-or-no outcomes are refused before anything is fitted, so separation never hides them.
+- Two steps with the same number of mistakes tie, and a step that's exactly one standard error above the best is within it, whatever the rounding.
