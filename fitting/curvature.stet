@@ -1,14 +1,14 @@
-// The linear system that a jump solves. Its matrix is the active columns' correlations, with each
+// The linear system that a jump solves. Its matrix is the active columns' dot products, with each
 // one's ridge added to the diagonal.
 
 import math
 import ./cholesky { Cholesky }
-import ./design { Design }
+import ./design { Design, Standardized }
 import ./penalty { Penalty }
-import ./vectors { subtract_multiple }
+import ./vectors { largest_magnitude, subtract_multiple }
 
 // This keeps the system solvable when columns depend on each other. It shortens a step slightly,
-// but doesn't move the minimum.
+// but doesn't move the minimum. Like the next, it's a share of a column's squared length.
 const damping = 1e-12
 
 // Solving by rows divides by the ridge, so a weaker one would leave too few correct digits. Using
@@ -30,8 +30,9 @@ pub fn Curvature.of(design: Design, penalty: Penalty, active: [Int]) -> Curvatur
 
   claim if result is some(curvature) { curvature.suits(design, active.size) }
 
-  ridge = max(penalty.ridge, weakest_ridge)
   penalized = active.filter(column => not design.is_required[column])
+  longest = largest_magnitude(penalized.map(column => design.columns[column].squared_length))
+  ridge = max(penalty.ridge, weakest_ridge * longest)
   by_rows = penalized.size > design.height()
   factor = try if by_rows {
     factor_by_rows(design, ridge, penalized)
@@ -79,8 +80,9 @@ fn factor_by_columns(design: Design, penalty: Penalty, active: [Int]) -> Cholesk
   require every column in active { 0 <= column < design.columns.size }
 
   Cholesky.of(active.size, (i, j) => {
-    if i == j { return 1.0 + penalty.on(design, active[i]).ridge + damping }
-    math.dot(design.columns[active[i]].values, design.columns[active[j]].values)
+    Standardized { values, squared_length, .. } = design.columns[active[i]]
+    if i != j { return math.dot(values, design.columns[active[j]].values) }
+    squared_length + penalty.on(design, active[i]).ridge + damping * squared_length
   })
 }
 
@@ -131,7 +133,8 @@ fn Curvature.solve_by_rows(self, design: Design, active: [Int], rates: [F64]) ->
   }
 
   own = try Cholesky.of(required.size, (i, j) => {
-    math.dot(columns[i], effects[j]) + if i == j { damping } else { 0.0 }
+    squared_length = design.columns[active[required[i]]].squared_length
+    math.dot(columns[i], effects[j]) + if i == j { damping * squared_length } else { 0.0 }
   })
 
   var required_steps =

@@ -19,10 +19,15 @@ test "either form solves the system, whichever penalized columns are removed" {
   (width, by_rows) = each((6, false), (12, true))
   rows = List.filled_by(6, _ => List.filled_by(width, _ => rng.normal()))
   required: List<Int> = if each(false, true) { [1, 4] } else { [] }
-  design = Design.new(rows, List.filled(6, 0.0), required)
-  penalty = Penalty { lasso: 0.1, ridge: each(2.0, 1e-3) }
-
+  var design = Design.new(rows, List.filled(6, 0.0), required)
+  var penalty = Penalty { lasso: 0.1, ridge: each(2.0, 1e-3) }
   var active = List.filled_by(width, column => column)
+  if each(false, true) {
+    weights = List.filled_by(6, row => 1e-15 * F64(row + 1))
+    design = design.weighted(active, weights, List.filled(6, 0.0), List.filled(width, 0.0))
+    penalty.ridge *= 1e-15
+  }
+
   var curvature = Curvature.of(design, penalty, active) else panic("the ridge makes it solvable")
   expect curvature.by_rows == by_rows
   expect_solves(curvature, design, penalty, active)

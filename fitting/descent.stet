@@ -58,7 +58,8 @@ fn Search.sweep(
     // Leaving a balanced column alone also keeps rounding from turning a zero into 1e-17.
     if penalty.is_balanced(coefficients[column], pull, @tolerance) { continue }
 
-    best = penalty.best_coefficient(coefficients[column], pull)
+    best =
+      penalty.best_coefficient(coefficients[column], pull, design.columns[column].squared_length)
     subtract_multiple(edit residuals, best - coefficients[column], values)
     coefficients[column] = best
     has_moved = true

@@ -37,6 +37,30 @@ test "with no penalty, correlated columns reach the least-squares fit" {
   expect descended(design, free, [0, 1], sweeps: 1) fails :not_converged
 }
 
+test "weighting a row is the same as repeating it, however small the weights are" {
+  rows: List<List<F64>> = [[1.0, 2.0], [2.0, 1.0], [3.0, 4.0], [4.0, 3.0], [9.0, 0.0]]
+  (outcomes, counts) = ([2.0, 1.0, 7.0, 3.0, 5.0], [1, 3, 2, 1, 0])
+  picks = List.filled_by(5, row => List.filled(counts[row], row)).flat_map(same => same)
+  repeated = Design.new(picks.map(row => rows[row]), picks.map(row => outcomes[row]), [])
+  free = Penalty { lasso: 0.0, ridge: 0.0 }
+  expected = descended(repeated, free, [0, 1])
+
+  (design, unit) = (Design.new(rows, outcomes, []), each(1.0, 1e-20))
+  (start, weights) = ([0.3, -2.0], counts.map(count => unit * F64(count)))
+  residuals = residuals_of(design, start)
+  pulls = List.filled_by(5, row => weights[row] * residuals[row])
+  var search = Search { penalty: free, tolerance: 1e-12 * unit, sweeps_left: 10 }
+  var found = copy start
+  search.descend(design.weighted([0, 1], weights, pulls, start), [0, 1], edit found)
+  for column in 0..2 {
+    slope = found[column] * design.outcomes.spread / design.columns[column].spread
+    expect slope.is_near(
+      expected[column] * repeated.outcomes.spread / repeated.columns[column].spread,
+      1e-10,
+    )
+  }
+}
+
 test "a NaN is never balanced" {
   penalty = Penalty { lasso: 0.5, ridge: 0.0 }
   expect not penalty.is_balanced(each(0.0, 1.0), F64.nan(), 1e-9)

@@ -3,7 +3,7 @@
 import math
 import ./copies { find_copies, is_redundant }
 import ./problem { Cell, Mismatch, Problem, in_range }
-import ./vectors { largest_magnitude }
+import ./vectors { largest_magnitude, subtract_multiple }
 
 // Numbers whose standard deviation is at most this share of their size differ only by rounding, as
 // 0.1 + 0.2 and 0.3 do. Scaling that difference up would make a predictor out of nothing.
@@ -12,7 +12,12 @@ const rounding_noise = 2.0 * F64.epsilon()
 // Numbers that were centered on 0 and scaled to a vector of length 1, so that a dot product of two
 // is their correlation. `spread` is their standard deviation before that. Constant numbers become
 // zeros, with a spread of 1.
-pub data Standardized { values: List<F64>, mean: F64, spread: F64 }
+pub data Standardized {
+  values: List<F64>,
+  mean: F64,
+  spread: F64,
+  squared_length: F64 = 1.0,  // Only `Design.weighted` makes it anything else.
+}
 
 pub type Design {
   pub readonly columns: List<Standardized>,
@@ -97,6 +102,45 @@ pub fn Design.new(
   }
 
   Design { columns, is_required, outcomes: standardize(outcomes), drifts }
+}
+
+// The least-squares problem in just the `chosen` columns, where each row counts by its weight. At
+// these coefficients, which are one for each chosen column, a row's residual times its weight is
+// its `pull`. Each column's `mean` is the weighted mean that was taken out of it.
+pub fn Design.weighted(
+  self,
+  chosen: [Int],
+  weights: [F64],
+  pulls: [F64],
+  coefficients: [F64],
+) -> Design {
+  require weights.size == @height() and pulls.size == @height()
+  require coefficients.size == chosen.size
+  proved require @has_columns(chosen)
+
+  claim result.columns.size == chosen.size
+
+  roots = weights.map(weight => weight.sqrt())
+  total = math.sum(weights)
+  columns = chosen.map(column => {
+    plain = @columns[column].values
+    mean = math.dot(plain, weights) / total
+    values = List.filled_by(roots.size, row => roots[row] * (plain[row] - mean))
+    Standardized { values, mean, spread: 1.0, squared_length: math.dot(values, values) }
+  })
+
+  var values =
+    List.filled_by(roots.size, row => if roots[row] == 0.0 { 0.0 } else { pulls[row] / roots[row] })
+  for at, column in columns {
+    subtract_multiple(edit values, -coefficients[at], column.values)
+  }
+
+  Design {
+    columns,
+    is_required: chosen.map(column => @is_required[column]),
+    outcomes: Standardized { values, mean: 0.0, spread: 1.0 },
+    drifts: List<F64?>.filled(chosen.size, none),
+  }
 }
 
 pub spec fn Design.has_columns(self, columns: [Int]) -> Bool {

@@ -24,8 +24,8 @@ pub fn Penalty.is_balanced(self, coefficient: F64, pull: F64, tolerance: F64) ->
 }
 
 // The best value for one coefficient while the others stay as they are.
-pub fn Penalty.best_coefficient(self, coefficient: F64, pull: F64) -> F64 {
-  unpenalized = coefficient + pull
+pub fn Penalty.best_coefficient(self, coefficient: F64, pull: F64, squared_length: F64) -> F64 {
+  unpenalized = squared_length * coefficient + pull
   if unpenalized.abs() <= @lasso { return 0.0 }
-  (unpenalized - @lasso.copysign(unpenalized)) / (1.0 + @ridge)
+  (unpenalized - @lasso.copysign(unpenalized)) / (squared_length + @ridge)
 }
