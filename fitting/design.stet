@@ -23,6 +23,7 @@ pub type Design {
   pub readonly columns: List<Standardized>,
   pub readonly is_required: List<Bool>,
   pub readonly outcomes: Standardized,
+  pub readonly is_yes_or_no: Bool = false,
 
   // For each copy that the lasso leaves out, how far rounding may have moved it from its original.
   pub readonly drifts: List<F64?>,
@@ -57,13 +58,25 @@ pub spec fn Design.allows(self, coefficients: [F64]) -> Bool {
 }
 
 // The table is a rectangle of finite numbers, with a finite outcome for each row, and it has each
-// required column.
-pub spec fn is_good_table(rows: [List<F64>], outcomes: [F64], required: [Int]) -> Bool {
+// required column. Yes-or-no outcomes are ones and zeros, with some of each.
+pub spec fn is_good_table(
+  rows: [List<F64>],
+  outcomes: [F64],
+  required: [Int],
+  is_yes_or_no: Bool,
+) -> Bool {
   rows.size > 0
     and outcomes.size == rows.size
     and every row in rows { row.size == rows[0].size and are_finite(row) }
     and are_finite(outcomes)
     and every column in required { 0 <= column < rows[0].size }
+    and if is_yes_or_no { are_yes_and_no(outcomes) }
+}
+
+spec fn are_yes_and_no(outcomes: [F64]) -> Bool {
+  every outcome in outcomes { outcome == 1.0 or outcome == 0.0 }
+    and any outcome in outcomes { outcome == 1.0 }
+    and any outcome in outcomes { outcome == 0.0 }
 }
 
 pub spec fn are_finite(numbers: [F64]) -> Bool {
@@ -75,10 +88,14 @@ pub fn Design.new(
   outcomes: [F64],
   required: [Int],
   is_lasso: Bool = false,
+  is_yes_or_no: Bool = false,
 ) -> Design {
-  claim if succeeds { is_good_table(rows, outcomes, required) }
-  claim if is_good_table(rows, outcomes, required) { succeeds or fails :out_of_range }
-  claim if succeeds { result.columns.size == rows[0].size }
+  claim if succeeds { is_good_table(rows, outcomes, required, is_yes_or_no) }
+  claim if is_good_table(rows, outcomes, required, is_yes_or_no) { succeeds or fails :out_of_range }
+  claim if succeeds {
+    result.columns.size == rows[0].size and result.is_yes_or_no == is_yes_or_no
+  }
+
   claim if succeeds {
     every column, is_required in result.is_required { is_required == required.has(column) }
   }
@@ -88,7 +105,7 @@ pub fn Design.new(
   }
 
   width = checked_width(rows)
-  check_outcomes(outcomes, rows.size)
+  check_outcomes(outcomes, rows.size, is_yes_or_no)
   for column in required {
     if not (0 <= column < width) { fail Problem.no_such_column(column) }
   }
@@ -101,7 +118,7 @@ pub fn Design.new(
     List<F64?>.filled(width, none)
   }
 
-  Design { columns, is_required, outcomes: standardize(outcomes), drifts }
+  Design { columns, is_required, outcomes: standardize(outcomes), is_yes_or_no, drifts }
 }
 
 // The least-squares problem in just the `chosen` columns, where each row counts by its weight. At
@@ -163,9 +180,18 @@ fn checked_width(rows: [List<F64>]) -> Size {
   first.size
 }
 
-fn check_outcomes(outcomes: [F64], row_count: Size) {
+fn check_outcomes(outcomes: [F64], row_count: Size, is_yes_or_no: Bool) {
   if outcomes.size != row_count {
     fail Problem.outcome_count(Mismatch { expected: row_count, found: outcomes.size })
+  }
+
+  if is_yes_or_no {
+    if outcomes.find_where(outcome => outcome != 1.0 and outcome != 0.0) is some(row) {
+      fail Problem.not_yes_or_no(row)
+    }
+
+    if not outcomes.any(outcome => outcome == 1.0) { fail Problem.lacks_yes }
+    if not outcomes.any(outcome => outcome == 0.0) { fail Problem.lacks_no }
   }
 
   if outcomes.find_where(outcome => not outcome.is_finite()) is some(row) {

@@ -42,3 +42,15 @@ test "a bad table is refused, and the failure says where" {
   expect Design.new([[1.0]], [1.0], [1]) fails :no_such_column(1)
   expect Design.new([[1.0]], [1.0], [-1]) fails :no_such_column(-1)
 }
+
+fn yes_or_no(outcomes: [F64]) -> Design {
+  Design.new(outcomes.map(_ => List<F64>()), outcomes, [], is_yes_or_no: true)
+}
+
+test "yes-or-no outcomes are exactly 1 or 0, with some of each" {
+  expect yes_or_no([-0.0, 1.0]) succeeds
+  bad = each(0.5, 2.0, -1.0, 5e-324, 1.0.nextafter(0.0), F64.nan(), F64.infinity())
+  expect yes_or_no([0.0, bad, each(2.0, F64.nan()), 1.0]) fails :not_yes_or_no(1)
+  expect yes_or_no([1.0, 1.0]) fails :lacks_no
+  expect yes_or_no([0.0]) fails :lacks_yes
+}

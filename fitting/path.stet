@@ -68,7 +68,7 @@ pub spec fn has_true_order(
 }
 
 pub spec fn is_good_input(rows: [List<F64>], outcomes: [F64], options: Options) -> Bool {
-  is_good_table(rows, outcomes, options.required) and are_good_options(options)
+  is_good_table(rows, outcomes, options.required, false) and are_good_options(options)
 }
 
 pub fn trace_path(rows: [List<F64>], outcomes: [F64], options: Options) -> FitPath {

@@ -11,6 +11,10 @@ pub fn Penalty.on(self, design: Design, column: Int) -> Penalty {
   if design.is_required[column] { Penalty { lasso: 0.0, ridge: 0.0 } } else { self }
 }
 
+pub fn Penalty.cost(self, coefficient: F64) -> F64 {
+  @lasso * coefficient.abs() + @ridge * coefficient * coefficient / 2.0
+}
+
 // How fast the cost changes with a coefficient that isn't zero.
 pub fn Penalty.slope(self, coefficient: F64) -> F64 {
   @lasso.copysign(coefficient) + @ridge * coefficient
@@ -21,6 +25,11 @@ pub fn Penalty.slope(self, coefficient: F64) -> F64 {
 pub fn Penalty.is_balanced(self, coefficient: F64, pull: F64, tolerance: F64) -> Bool {
   if coefficient == 0.0 { return pull.abs() <= @lasso + tolerance }
   (pull - @slope(coefficient)).abs() <= tolerance
+}
+
+// How far an unbalanced column is from that condition.
+pub fn Penalty.miss(self, coefficient: F64, pull: F64) -> F64 {
+  if coefficient == 0.0 { pull.abs() - @lasso } else { (pull - @slope(coefficient)).abs() }
 }
 
 // The best value for one coefficient while the others stay as they are.

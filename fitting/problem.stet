@@ -17,6 +17,9 @@ pub type Problem =
   | not_converged
   | out_of_range
   | row_width(Mismatch)
+  | not_yes_or_no(Int)
+  | lacks_yes
+  | lacks_no
 
 pub Problem is Shown {
   fn text(self) -> Text {
@@ -33,6 +36,9 @@ pub Problem is Shown {
       :not_converged => "a fit didn't converge, so raise max_sweeps or tolerance"
       :out_of_range => "a result is too large or too small for a float, so use other units"
       :row_width(count) => "the row has {count.found} values for {count.expected} columns"
+      :not_yes_or_no(row) => "the outcome of row {row} isn't 1 for yes or 0 for no"
+      :lacks_yes => "the outcomes lack a yes"
+      :lacks_no => "the outcomes lack a no"
     }
   }
 }
