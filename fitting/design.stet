@@ -40,6 +40,17 @@ pub type Design {
 
 pub fn Design.height(self) -> Size { @outcomes.values.size }
 
+// No column's pull is ever stronger than this. A logistic fit can have longer residuals than no fit
+// at all, but it misses no row by more than 1.
+pub fn Design.pull_limit(self) -> F64 {
+  if @is_yes_or_no { 1.0 / @outcomes.spread } else { 1.0 }
+}
+
+// What a ridge is divided by in standardized units. Log-odds have no units to take out.
+pub fn Design.ridge_unit(self) -> F64 {
+  if @is_yes_or_no { 1.0 } else { @outcomes.spread }
+}
+
 pub fn Design.is_left_out(self, column: Int) -> Bool {
   require 0 <= column < @columns.size
 

@@ -1,6 +1,7 @@
 // One fitted model, in the caller's own units.
 
 import ./design { Design, are_finite }
+import ./logistic { probability }
 import ./problem { Cell, Mismatch, Problem, in_range }
 import ./screening { Screening, Solution }
 import ./vectors { nonzero_positions }
@@ -10,6 +11,7 @@ pub data Fit {
   intercept: F64,
   coefficients: List<F64>,     // One for each column. It's exactly 0 if the column is left out.
   screening: List<Screening>,  // One for each column.
+  yes_or_no: Bool = false,     // If so, the intercept and the coefficients add up to log-odds.
 }
 
 internal fn Fit.of(design: Design, solution: Solution, penalty: F64) -> Fit {
@@ -22,19 +24,42 @@ internal fn Fit.of(design: Design, solution: Solution, penalty: F64) -> Fit {
 
   claim if succeeds {
     is_converted(design, solution.coefficients, result.coefficients)
+      and identical(
+        result.intercept,
+        intercept_at_zero(design, solution.intercept, result.coefficients),
+      )
+      and result.yes_or_no == design.is_yes_or_no
   }
 
-  var coefficients = List.filled(solution.coefficients.size, 0.0), intercept = design.outcomes.mean
+  var coefficients = List.filled(solution.coefficients.size, 0.0)
   for column, standardized in solution.coefficients {
     if standardized == 0.0 { continue }
 
     coefficient = standardized * (design.outcomes.spread / design.columns[column].spread)
     coefficients[column] = in_range(coefficient)
-    intercept -= coefficient * design.columns[column].mean
   }
 
+  intercept = intercept_at_zero(design, solution.intercept, coefficients)
   if not intercept.is_finite() { fail Problem.out_of_range }
-  Fit { penalty, intercept, coefficients, screening: solution.screening }
+  Fit {
+    penalty,
+    intercept,
+    coefficients,
+    screening: solution.screening,
+    yes_or_no: design.is_yes_or_no,
+  }
+}
+
+// Moves an intercept from where each column is at its mean to where each is zero.
+pub fn intercept_at_zero(design: Design, at_means: F64, coefficients: [F64]) -> F64 {
+  require coefficients.size == design.columns.size
+
+  var intercept = at_means
+  for column, coefficient in coefficients {
+    if coefficient != 0.0 { intercept -= coefficient * design.columns[column].mean }
+  }
+
+  intercept
 }
 
 // Each coefficient is just rescaled. That neither adds a predictor nor loses one, and a zero is
@@ -69,10 +94,12 @@ pub fn Fit.predictors(self) -> List<Int> {
   nonzero_positions(@coefficients)
 }
 
-// Predicts the outcome of a row that's as wide as the table. Columns that the model leaves out
-// aren't read, so they may hold anything, even NaN.
+// Predicts the outcome of a row that's as wide as the table, or for yes-or-no outcomes, the
+// probability of yes. Columns that the model leaves out aren't read, so they may hold anything,
+// even NaN.
 pub fn Fit.predict(self, row: [F64]) -> F64 fails Problem {
   claim if succeeds { row.size == @coefficients.size and result.is_finite() }
+  claim if succeeds and @yes_or_no { 0.0 <= result <= 1.0 }
   claim if row.size == @coefficients.size and are_finite(row) { succeeds or fails :out_of_range }
 
   if row.size != @coefficients.size {
@@ -87,5 +114,5 @@ pub fn Fit.predict(self, row: [F64]) -> F64 fails Problem {
   }
 
   if not prediction.is_finite() { fail Problem.out_of_range }
-  prediction
+  if @yes_or_no { probability(prediction) } else { prediction }
 }

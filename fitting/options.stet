@@ -21,6 +21,9 @@ pub data Options {
 
   // How many passes of coordinate descent one fit may take.
   max_sweeps: Int = 100_000,
+
+  // Each outcome is 1 for yes or 0 for no, and the fits are logistic.
+  yes_or_no: Bool = false,
 }
 
 // There's at least one penalty, and each is a usable number that's below the one before it.

@@ -2,7 +2,7 @@
 
 import ./design { Design, is_good_table }
 import ./entries { Entry, are_solutions_of, entry_order, is_entry_order, is_ranked }
-import ./fit { Fit, is_converted, is_screened_safely }
+import ./fit { Fit, intercept_at_zero, is_converted, is_screened_safely }
 import ./options { Options, are_falling, are_good_options }
 import ./penalty { Penalty }
 import ./problem { positive_in_range }
@@ -38,18 +38,25 @@ pub spec fn are_rechecked(
 ) -> Bool {
   opaque
 
-  Design.new(rows, outcomes, options.required, options.lasso_share == 1.0) returns design
+  Design.new(
+    rows,
+    outcomes,
+    options.required,
+    options.lasso_share == 1.0,
+    options.yes_or_no,
+  ) returns design
     and every fit in fits { is_rechecked(fit, design, options) }
     and every fit in fits { skips_copies(design, fit.coefficients, fit.screening) }
 }
 
-// The fit is a change of units of coefficients that pass the recheck of every column, at the fit's
-// own penalty, and with these options' lasso share and tolerance.
+// The fit is a change of units of an intercept and coefficients that pass the recheck, at the fit's
+// own penalty, and with these options' kind of outcome, lasso share and tolerance.
 spec fn is_rechecked(fit: Fit, design: Design, options: Options) -> Bool {
   penalty = standardized_penalty(design, fit.penalty, options.lasso_share)
-  any standardized: List<F64> {
+  fit.yes_or_no == options.yes_or_no and any at_means: F64, standardized: List<F64> {
     is_converted(design, standardized, fit.coefficients)
-      and is_optimal(design, standardized, penalty, options.tolerance)
+      and identical(fit.intercept, intercept_at_zero(design, at_means, fit.coefficients))
+      and is_optimal(design, at_means, standardized, penalty, options.tolerance)
   }
 }
 
@@ -68,7 +75,7 @@ pub spec fn has_true_order(
 }
 
 pub spec fn is_good_input(rows: [List<F64>], outcomes: [F64], options: Options) -> Bool {
-  is_good_table(rows, outcomes, options.required, false) and are_good_options(options)
+  is_good_table(rows, outcomes, options.required, options.yes_or_no) and are_good_options(options)
 }
 
 pub fn trace_path(rows: [List<F64>], outcomes: [F64], options: Options) -> FitPath {
@@ -110,7 +117,8 @@ pub fn trace_fits(rows: [List<F64>], outcomes: [F64], options: Options) -> Trace
   claim if succeeds { are_rechecked(result.fits, rows, outcomes, options) }
 
   options.validate()
-  design = Design.new(rows, outcomes, options.required, options.lasso_share == 1.0)
+  design =
+    Design.new(rows, outcomes, options.required, options.lasso_share == 1.0, options.yes_or_no)
 
   start = required_only(design, options)
   penalties = options.penalties else automatic_penalties(design, start.penalty.lasso, options)
@@ -175,6 +183,6 @@ fn automatic_penalties(design: Design, strongest_pull: F64, options: Options) ->
 fn standardized_penalty(design: Design, penalty: F64, lasso_share: F64) -> Penalty {
   Penalty {
     lasso: penalty * lasso_share / design.outcomes.spread,
-    ridge: penalty * (1.0 - lasso_share) / design.outcomes.spread,
+    ridge: penalty * (1.0 - lasso_share) / design.ridge_unit(),
   }
 }

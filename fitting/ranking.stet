@@ -21,8 +21,12 @@ spec fn is_on_path(span: Span, solution: Solution) -> Bool {
   is_end = identical(solution, span.start) or identical(solution, span.end)
   is_rechecked = identical(
     solution.penalty,
-    with_ridge(solution.penalty.lasso, span.options.lasso_share),
-  ) and is_optimal(span.design, solution.coefficients, solution.penalty, span.options.tolerance)
+    with_ridge(span.design, solution.penalty.lasso, span.options.lasso_share),
+  )
+    and is_optimal(
+      span.design, solution.intercept, solution.coefficients, solution.penalty,
+      span.options.tolerance,
+    )
   span.design.allows(solution.coefficients) and (is_end or is_rechecked)
 }
 
@@ -159,14 +163,16 @@ fn solve_halfway(
 
   claim succeeds or fails :not_converged
   claim if succeeds {
-    identical(result.penalty, with_ridge(result.penalty.lasso, options.lasso_share))
-      and is_optimal(design, result.coefficients, result.penalty, options.tolerance)
+    identical(result.penalty, with_ridge(design, result.penalty.lasso, options.lasso_share))
+      and is_optimal(
+        design, result.intercept, result.coefficients, result.penalty, options.tolerance,
+      )
       and design.allows(result.coefficients)
   }
 
-  // No pull is stronger than 1, so nothing enters above it, but a caller's penalty may be huge.
-  lasso = (min(strong.penalty.lasso, 1.0) + weak.penalty.lasso) / 2.0
-  penalty = with_ridge(lasso, options.lasso_share)
+  // Nothing enters above the limit on pulls, but a caller's penalty may be huge.
+  lasso = (min(strong.penalty.lasso, design.pull_limit()) + weak.penalty.lasso) / 2.0
+  penalty = with_ridge(design, lasso, options.lasso_share)
 
   // A guess costs a jump, which is wasted if the descent is quick, as it is on a tall table. Nor
   // does it help if one solution is much weaker than the other, and has far more predictors.
@@ -179,7 +185,9 @@ fn solve_halfway(
   solve(design, start, penalty, options.tolerance, options.max_sweeps)
 }
 
-fn with_ridge(lasso: F64, lasso_share: F64) -> Penalty {
+fn with_ridge(design: Design, lasso: F64, lasso_share: F64) -> Penalty {
+  ridge = lasso * (1.0 - lasso_share) / lasso_share * (design.outcomes.spread / design.ridge_unit())
+
   // A ridge that's too large for a float gives the same order as the largest that isn't.
-  Penalty { lasso, ridge: min(lasso * (1.0 - lasso_share) / lasso_share, F64.max_value()) }
+  Penalty { lasso, ridge: min(ridge, F64.max_value()) }
 }

@@ -4,6 +4,7 @@
 import math
 import ./descent { Search, residuals_of }
 import ./design { Design }
+import ./logistic
 import ./newton
 import ./penalty { Penalty }
 
@@ -16,6 +17,7 @@ pub type Screening =
 // A fit in standardized units, with an item in each list for each column.
 pub data Solution {
   penalty: Penalty,
+  intercept: F64,  // The outcome, or its log-odds, where each column is at its mean.
   coefficients: List<F64>,
   pulls: List<F64>,
   screening: List<Screening>,
@@ -26,20 +28,37 @@ pub fn Solution.has_predictor(self, column: Int) -> Bool {
   0 <= column < @coefficients.size and @coefficients[column] != 0.0
 }
 
-// No column, whether it was screened out or not, is pulled away from the coefficient that it has.
+// No column, whether it was screened out or not, is pulled away from the coefficient that it has,
+// and nor is the intercept.
 pub spec fn is_optimal(
   design: Design,
+  intercept: F64,
   coefficients: [F64],
   penalty: Penalty,
   tolerance: F64,
 ) -> Bool {
-  coefficients.size == design.columns.size and every column in 0..coefficients.size {
-    penalty.on(design, column).is_balanced(
-      coefficients[column],
-      pulls_at(design, coefficients)[column],
-      tolerance_for(design, column, tolerance),
-    )
-  }
+  coefficients.size == design.columns.size
+    and is_intercept_balanced(design, intercept, coefficients, tolerance)
+    and every column in 0..coefficients.size {
+      penalty.on(design, column).is_balanced(
+        coefficients[column],
+        pulls_at(design, intercept, coefficients)[column],
+        tolerance_for(design, column, tolerance),
+      )
+    }
+}
+
+// For numeric outcomes the intercept is their mean, since the columns are centered.
+fn is_intercept_balanced(
+  design: Design,
+  intercept: F64,
+  coefficients: [F64],
+  tolerance: F64,
+) -> Bool {
+  require coefficients.size == design.columns.size
+
+  not design.is_yes_or_no
+    or logistic.intercept_miss(residuals_at(design, intercept, coefficients)) <= tolerance
 }
 
 // A left-out copy's pull differs from its original's by up to its drift, and nothing can mend that.
@@ -54,16 +73,20 @@ fn tolerance_for(design: Design, column: Int, tolerance: F64) -> F64 {
 // The model with no predictors, from which a path sets out.
 pub fn Solution.empty(design: Design) -> Solution {
   zeros = List.filled(design.columns.size, 0.0)
+  mean = design.outcomes.mean
+  intercept = if design.is_yes_or_no { (mean / (1.0 - mean)).ln() } else { mean }
   Solution {
-    penalty: Penalty { lasso: 1.0, ridge: 0.0 },  // No pull is ever stronger than 1.
+    penalty: Penalty { lasso: design.pull_limit(), ridge: 0.0 },
+    intercept,
     coefficients: zeros,
-    pulls: pulls_at(design, zeros),
+    pulls: pulls_at(design, intercept, zeros),
     screening: List.filled(zeros.size, Screening.kept),
   }
 }
 
 // A start for a penalty that's halfway between two solutions'. Their average has the predictors of
 // both, and a jump drops those that don't belong, so it often leaves nothing for the descent to do.
+// It's only for numeric outcomes, since a logistic search never reports that it needed a jump.
 pub fn Solution.guess_between(
   design: Design,
   strong: Solution,
@@ -80,8 +103,15 @@ pub fn Solution.guess_between(
 
   var residuals = residuals_of(design, coefficients)
   newton.jump(design, penalty, edit coefficients, edit residuals)
-  pulls = pulls_at(design, coefficients)
-  Solution { penalty, coefficients, pulls, screening: List.filled(pulls.size, Screening.kept) }
+  intercept = strong.intercept
+  pulls = pulls_at(design, intercept, coefficients)
+  Solution {
+    penalty,
+    intercept,
+    coefficients,
+    pulls,
+    screening: List.filled(pulls.size, Screening.kept),
+  }
 }
 
 // Finds the fit for a penalty, starting from the one before it.
@@ -95,7 +125,10 @@ pub fn solve(
   proved require design.allows(previous.coefficients)
 
   claim succeeds or fails :not_converged
-  claim if succeeds { is_optimal(design, result.coefficients, penalty, tolerance) }
+  claim if succeeds {
+    is_optimal(design, result.intercept, result.coefficients, penalty, tolerance)
+  }
+
   claim if succeeds {
     skips_only_unused(design, result.coefficients, result.screening)
   }
@@ -104,18 +137,37 @@ pub fn solve(
   claim if succeeds { identical(result.penalty, penalty) }
 
   var search = Search { penalty, tolerance, sweeps_left: max_sweeps }
-  var screening = screen(design, previous, penalty), coefficients = previous.coefficients
+  var screening = screen(design, previous, penalty)
+  var intercept = previous.intercept, coefficients = previous.coefficients
   loop {
     invariant skips_only_unused(design, coefficients, screening)
     invariant skips_copies(design, coefficients, screening)
     decreases search.sweeps_left
 
-    search.descend(design, candidates(screening), edit coefficients)
+    if design.is_yes_or_no {
+      logistic.descend(
+        edit search,
+        design,
+        candidates(screening),
+        edit intercept,
+        edit coefficients,
+      )
+    } else {
+      search.descend(design, candidates(screening), edit coefficients)
+    }
 
     // These come from the coefficients alone, and not from the descent's running residuals.
-    pulls = pulls_at(design, coefficients)
-    if recheck(design, penalty, tolerance, coefficients, pulls) {
-      return Solution { penalty, coefficients, pulls, screening, needed_jump: search.has_jumped }
+    pulls = pulls_at(design, intercept, coefficients)
+    if is_intercept_balanced(design, intercept, coefficients, tolerance)
+        and recheck(design, penalty, tolerance, coefficients, pulls) {
+      return Solution {
+        penalty,
+        intercept,
+        coefficients,
+        pulls,
+        screening,
+        needed_jump: search.has_jumped,
+      }
     }
 
     // If only a left-out copy is unbalanced, its original has to leave room for its drift.
@@ -225,9 +277,18 @@ fn recall(
   has_work
 }
 
-fn pulls_at(design: Design, coefficients: [F64]) -> List<F64> {
+fn pulls_at(design: Design, intercept: F64, coefficients: [F64]) -> List<F64> {
   require coefficients.size == design.columns.size
 
-  residuals = residuals_of(design, coefficients)
+  residuals = residuals_at(design, intercept, coefficients)
   design.columns.map(column => math.dot(column.values, residuals))
+}
+
+fn residuals_at(design: Design, intercept: F64, coefficients: [F64]) -> List<F64> {
+  require coefficients.size == design.columns.size
+
+  claim result.size == design.height()
+
+  if not design.is_yes_or_no { return residuals_of(design, coefficients) }
+  logistic.residuals_at(design, logistic.log_odds_of(design, intercept, coefficients))
 }

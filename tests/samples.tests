@@ -63,3 +63,37 @@ pub fn close_race() -> Sample {
 
   Sample { rows, outcomes: [1.0, 9.0, 1.0, 2.0, 8.0, 8.0] }
 }
+
+// The same rows, with a yes for each outcome that's above the median of the outcomes.
+pub fn Sample.split_at_median(self) -> Sample {
+  median = @outcomes.sorted_by(outcome => outcome)[(@outcomes.size - 1) / 2]
+  Sample {
+    rows: @rows,
+    outcomes: @outcomes.map(outcome => if outcome > median { 1.0 } else { 0.0 }),
+  }
+}
+
+// Twelve patients, and whether each relapsed. No weighted sum of the columns separates them.
+pub fn relapses() -> Sample {
+  rows: List<List<F64>> = [
+    [6.0, 0.0, 2.0],
+    [4.0, 4.0, 7.0],
+    [2.0, 2.0, 3.0],
+    [7.0, 1.0, 2.0],
+    [3.0, 3.0, 0.0],
+    [6.0, 8.0, 1.0],
+    [2.0, 9.0, 9.0],
+    [8.0, 6.0, 3.0],
+    [8.0, 8.0, 3.0],
+    [4.0, 7.0, 2.0],
+    [9.0, 1.0, 4.0],
+    [3.0, 6.0, 3.0],
+  ]
+
+  Sample { rows, outcomes: [0.0, 1.0, 1.0, 1.0, 0.0, 0.0, 1.0, 0.0, 0.0, 0.0, 1.0, 0.0] }
+}
+
+// The one column separates these outcomes.
+pub fn staircase() -> Sample {
+  Sample { rows: [[1.0], [2.0], [3.0], [4.0]], outcomes: [0.0, 0.0, 1.0, 1.0] }
+}
