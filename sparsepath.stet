@@ -34,10 +34,12 @@ pub fn trace_path(rows: [List<F64>], outcomes: [F64], options: Options = Options
     fails Problem {
   claim terminates
 
-  // Bad input is refused, and good input can only be too hard for the arithmetic.
+  // Bad input is refused, and good input can only be too hard for the arithmetic, or separated.
   spec is_good = path.is_good_input(rows, outcomes, options)
   claim if succeeds { is_good }
-  claim if is_good { succeeds or fails :not_converged | :out_of_range }
+  claim if is_good {
+    succeeds or fails :not_converged | :out_of_range or (options.yes_or_no and fails :separated)
+  }
 
   claim if succeeds { path.is_sound(result, options.required, rows[0].size) }
   claim if succeeds { path.has_right_penalties(result.fits, options) }
@@ -60,11 +62,13 @@ pub fn cross_validate(
 ) -> Selection fails Problem {
   claim terminates
 
-  // Bad input is refused, and good input can only be too hard for the arithmetic.
+  // Bad input is refused, and good input can only be too hard for the arithmetic, or separated.
   spec is_good =
     path.is_good_input(rows, outcomes, options) and validation.are_good_folds(folds, rows.size)
   claim if succeeds { is_good }
-  claim if is_good { succeeds or fails :not_converged | :out_of_range }
+  claim if is_good {
+    succeeds or fails :not_converged | :out_of_range or (options.yes_or_no and fails :separated)
+  }
 
   claim if succeeds { path.is_sound(result.path, options.required, rows[0].size) }
   claim if succeeds { path.has_right_penalties(result.path.fits, options) }

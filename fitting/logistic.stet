@@ -24,22 +24,25 @@ const objective_rounding = 1e-12
 pub fn probability(log_odds: F64) -> F64 { 1.0 / (1.0 + (-log_odds).exp()) }
 
 // Changes the intercept and the coefficients of the `candidates` until all of them are balanced.
+// If they're unpenalized and can separate the outcomes, the steps head for a fit that does.
 pub fn descend(
   edit search: Search,
   design: Design,
   candidates: [Int],
   edit intercept: F64,
   edit coefficients: [F64],
+  is_unpenalized: Bool = false,
 ) {
   require coefficients.size == design.columns.size
   proved require design.has_columns(candidates)
 
-  claim succeeds or fails :not_converged
+  claim succeeds or fails :not_converged or (is_unpenalized and fails :separated)
   claim moves_only(candidates, old coefficients, coefficients)
 
   while search.sweeps_left > 0 {
     search.sweeps_left -= 1
     log_odds = log_odds_of(design, intercept, coefficients)
+    if is_unpenalized and separates(design, log_odds) { fail Problem.separated }
     worst = worst_miss(search, design, candidates, log_odds, coefficients) else return
 
     var inner = Search { ..search, tolerance: max(step_precision * worst, search.tolerance / 2.0) }
@@ -52,6 +55,22 @@ pub fn descend(
   }
 
   fail Problem.not_converged
+}
+
+// Whether the log-odds are higher in every yes row than in any no row.
+fn separates(design: Design, log_odds: [F64]) -> Bool {
+  require log_odds.size == design.height()
+
+  var lowest_yes = F64.infinity(), highest_no = -F64.infinity()
+  for row, outcome in design.outcomes.values {
+    if outcome > 0.0 {
+      lowest_yes = min(lowest_yes, log_odds[row])
+    } else {
+      highest_no = max(highest_no, log_odds[row])
+    }
+  }
+
+  lowest_yes > highest_no
 }
 
 // Returns none if the intercept and all the candidates are balanced.

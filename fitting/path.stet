@@ -81,7 +81,7 @@ pub spec fn is_good_input(rows: [List<F64>], outcomes: [F64], options: Options) 
 pub fn trace_path(rows: [List<F64>], outcomes: [F64], options: Options) -> FitPath {
   claim if succeeds { is_good_input(rows, outcomes, options) }
   claim if is_good_input(rows, outcomes, options) {
-    succeeds or fails :not_converged | :out_of_range
+    succeeds or fails :not_converged | :out_of_range or (options.yes_or_no and fails :separated)
   }
 
   claim if succeeds { is_sound(result, options.required, rows[0].size) }
@@ -101,7 +101,7 @@ pub data Trace { design: Design, fits: List<Fit>, solutions: List<Solution> }
 pub fn trace_fits(rows: [List<F64>], outcomes: [F64], options: Options) -> Trace {
   claim if succeeds { is_good_input(rows, outcomes, options) }
   claim if is_good_input(rows, outcomes, options) {
-    succeeds or fails :not_converged | :out_of_range
+    succeeds or fails :not_converged | :out_of_range or (options.yes_or_no and fails :separated)
   }
 
   claim if succeeds { result.design.columns.size == rows[0].size }
@@ -134,7 +134,14 @@ pub fn trace_fits(rows: [List<F64>], outcomes: [F64], options: Options) -> Trace
     }
 
     scaled = standardized_penalty(design, penalty, options.lasso_share)
-    solution = solve(design, solutions[step], scaled, options.tolerance, options.max_sweeps)
+    solution = solve(
+      design,
+      solutions[step],
+      scaled,
+      options.tolerance,
+      options.max_sweeps,
+      is_unpenalized: penalty == 0.0,
+    )
     prove design.allows(solution.coefficients)
     fits.push(Fit.of(design, solution, penalty))
     solutions.push(solution)
@@ -147,11 +154,12 @@ pub fn FitPath.penalties(self) -> List<F64> { @fits.map(fit => fit.penalty) }
 
 // Fits just the required columns, and finds the weakest penalty that keeps the others out.
 fn required_only(design: Design, options: Options) -> Solution {
-  claim succeeds or fails :not_converged
+  claim succeeds or fails :not_converged or (design.is_yes_or_no and fails :separated)
   claim if succeeds { design.allows(result.coefficients) }
 
   empty = Solution.empty(design)
-  var solution = solve(design, empty, empty.penalty, options.tolerance, options.max_sweeps)
+  var solution =
+    solve(design, empty, empty.penalty, options.tolerance, options.max_sweeps, is_unpenalized: true)
   solution.penalty.lasso = 0.0
   for column, pull in solution.pulls {
     if design.is_left_out(column) { continue }

@@ -20,6 +20,7 @@ pub type Problem =
   | not_yes_or_no(Int)
   | lacks_yes
   | lacks_no
+  | separated
 
 pub Problem is Shown {
   fn text(self) -> Text {
@@ -39,6 +40,7 @@ pub Problem is Shown {
       :not_yes_or_no(row) => "the outcome of row {row} isn't 1 for yes or 0 for no"
       :lacks_yes => "the outcomes lack a yes"
       :lacks_no => "the outcomes lack a no"
+      :separated => "columns with no penalty separate the outcomes, so they have no best fit"
     }
   }
 }

@@ -114,17 +114,21 @@ pub fn Solution.guess_between(
   }
 }
 
-// Finds the fit for a penalty, starting from the one before it.
+// Finds the fit for a penalty, starting from the one before it. `is_unpenalized` says that no
+// column that can enter has a penalty, so that separating the outcomes is a failure.
 pub fn solve(
   design: Design,
   take previous: Solution,
   penalty: Penalty,
   tolerance: F64,
   max_sweeps: Int,
+  is_unpenalized: Bool = false,
 ) -> Solution {
   proved require design.allows(previous.coefficients)
 
-  claim succeeds or fails :not_converged
+  claim succeeds
+    or fails :not_converged
+    or (design.is_yes_or_no and is_unpenalized and fails :separated)
   claim if succeeds {
     is_optimal(design, result.intercept, result.coefficients, penalty, tolerance)
   }
@@ -151,6 +155,7 @@ pub fn solve(
         candidates(screening),
         edit intercept,
         edit coefficients,
+        is_unpenalized,
       )
     } else {
       search.descend(design, candidates(screening), edit coefficients)
