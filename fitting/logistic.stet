@@ -9,9 +9,10 @@ import ./penalty { Penalty }
 import ./problem { Problem }
 import ./vectors { subtract_multiple }
 
-// A row that's badly mispredicted has almost no weight, and would ask for an endless step. So it
-// weighs at least this share of its residual. That shortens a step, but doesn't move the minimum.
-const least_weight = 1e-6
+// A row whose probability is near 0 or 1 has almost no weight. If a column only varies in such
+// rows, its step could be endless, and set by rounding alone. So a row weighs at least this share
+// of the imbalance that a step starts from. That shortens the step, but doesn't move the minimum.
+const least_weight = 1e-9
 
 // A step is only an estimate, so it's solved to this share of the imbalance that it starts from.
 const step_precision = 0.01
@@ -46,7 +47,7 @@ pub fn descend(
     worst = worst_miss(search, design, candidates, log_odds, coefficients) else return
 
     var inner = Search { ..search, tolerance: max(step_precision * worst, search.tolerance / 2.0) }
-    step = newton_step(edit inner, design, candidates, log_odds, coefficients)
+    step = newton_step(edit inner, design, candidates, log_odds, coefficients, worst)
     search.sweeps_left = inner.sweeps_left
 
     share = safe_share(design, search.penalty, log_odds, coefficients, step)
@@ -107,6 +108,7 @@ fn newton_step(
   candidates: [Int],
   log_odds: [F64],
   coefficients: [F64],
+  imbalance: F64,
 ) -> Step {
   require coefficients.size == design.columns.size and log_odds.size == design.height()
   proved require design.has_columns(candidates)
@@ -118,7 +120,7 @@ fn newton_step(
   residuals = residuals_at(design, log_odds)
   weights = residuals.map(residual => {
     wrong = residual.abs() * scale(design)
-    wrong * max(1.0 - wrong, least_weight)
+    max(wrong * (1.0 - wrong), least_weight * imbalance)
   })
 
   var found = candidates.map(column => coefficients[column])

@@ -109,14 +109,32 @@ test "no predictor is listed before one that a much finer path shows entering fi
   var rng = random.new(seed)
   correlation = [0.0, 0.7, 0.95][rng.below(3)]
   sample = samples.correlated(rng.next(), rng.between(6, 12), rng.between(7, 10), correlation)
-  var options = Options {
+  options = drawn_options(edit rng)
+  expect_true_order(sample, options, edit rng)
+}
+
+test "nor is one on a logistic path" (seed: u64) {
+  var rng = random.new(seed)
+  correlation = [0.0, 0.7, 0.95][rng.below(3)]
+  sample = samples.correlated(rng.next(), rng.between(8, 12), 7, correlation).split_at_median()
+  options = Options { ..drawn_options(edit rng), yes_or_no: true, last_ratio: 0.2 }
+  expect_true_order(sample, options, edit rng) catch :separated {
+    expect not options.required.is_empty()
+  }
+}
+
+fn drawn_options(edit rng: random.Rng) -> Options {
+  Options {
     lasso_share: [1.0, 0.5, 0.05][rng.below(3)],
     required: List.filled_by(rng.below(3), _ => rng.below(7)),
     steps: rng.between(2, 6),
     last_ratio: 0.05,
   }
+}
 
+fn expect_true_order(sample: Sample, given: Options, edit rng: random.Rng) {
   // The caller's own penalties start partway down the path.
+  var options = given
   automatic = trace_path(sample.rows, sample.outcomes, options).penalties()
   if rng.below(2) == 0 { options.penalties = copy automatic[1..] }
 

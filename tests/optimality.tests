@@ -14,13 +14,16 @@ fn covariance(a: [F64], b: [F64]) -> F64 {
 fn expect_minimum(sample: Sample, options: Options, fit: Fit) {
   var residuals = sample.outcomes
   for at, row in sample.rows {
-    residuals[at] -= fit.intercept
-    for column, value in row { residuals[at] -= fit.coefficients[column] * value }
+    var total = fit.intercept
+    for column, value in row { total += fit.coefficients[column] * value }
+    residuals[at] -= if options.yes_or_no { (1.0 + (total / 2.0).tanh()) / 2.0 } else { total }
   }
 
-  expect mean(residuals).is_near(0.0, 1e-9)
-
   outcome_spread = covariance(sample.outcomes, sample.outcomes).sqrt()
+  intercept_room = if options.yes_or_no { 1.01 * options.tolerance * outcome_spread } else { 1e-9 }
+  expect mean(residuals).is_near(0.0, intercept_room)
+
+  ridge_unit = if options.yes_or_no { 1.0 } else { outcome_spread }
   for column, coefficient in fit.coefficients {
     values = sample.rows.map(row => row[column])
     variance = covariance(values, values)
@@ -34,7 +37,7 @@ fn expect_minimum(sample: Sample, options: Options, fit: Fit) {
     if coefficient == 0.0 {
       expect coefficient.bits() == 0 and gain.abs() <= lasso + allowed
     } else {
-      ridge = penalty * (1.0 - options.lasso_share) * variance / outcome_spread
+      ridge = penalty * (1.0 - options.lasso_share) * variance / ridge_unit
       expect gain.is_near(lasso * coefficient.sign() + ridge * coefficient, allowed)
     }
 
@@ -170,4 +173,76 @@ test "a left-out copy meets the tolerance too, though its original only just doe
   })
 
   expect fit.predictors() == alone.fits[0].predictors()
+}
+
+test "every logistic fit is a minimum, for wide and tall tables" {
+  (height, width) = each((16, 40), (60, 10))
+  sample = samples.correlated(1, height, width, each(0.0, 0.9, 0.9999)).split_at_median()
+  required: List<Int> = if each(false, true) { [2, 7] } else { [] }
+  expect_optimal_path(sample, Options {
+    yes_or_no: true,
+    lasso_share: each(1.0, 0.5, 0.01),
+    required,
+    steps: 15,
+    max_sweeps: 500,
+  })
+}
+
+test "every logistic fit is a minimum, with ties and copied or constant columns" (
+  seed: u64,
+  is_lasso: Bool,
+  required_count: u8,
+) {
+  var sample = samples.degenerate(seed).split_at_median()
+  (sample.outcomes[0], sample.outcomes[1]) = (0.0, 1.0)
+  required = List.filled_by(Int(required_count) % (sample.rows[0].size + 1), column => column)
+  options = Options {
+    yes_or_no: true,
+    lasso_share: if is_lasso { 1.0 } else { 0.5 },
+    required,
+    steps: 30,
+  }
+
+  // separation.tests checks that this failure is deserved.
+  expect_optimal_path(sample, options) catch :separated { expect not required.is_empty() }
+}
+
+test "every logistic fit meets the caller's own tolerance, even if a yes is rare" {
+  var sample = samples.correlated(6, 40, 12, 0.5).split_at_median()
+  if each(false, true) {
+    sample.outcomes = List.filled_by(40, row => if row == 5 { 1.0 } else { 0.0 })
+  }
+
+  expect_optimal_path(sample, Options { yes_or_no: true, tolerance: each(1e-3, 1e-12), steps: 10 })
+}
+
+test "the screen skips most columns of a logistic fit" {
+  sample = samples.correlated(3, 30, 60, 0.5).split_at_median()
+  path = trace_path(sample.rows, sample.outcomes, Options { yes_or_no: true })
+  verdicts = path.fits.flat_map(fit => fit.screening)
+  expect verdicts.count(verdict => verdict is :skipped) > verdicts.size / 2
+}
+
+test "the screen's mistakes in a logistic fit are mended" {
+  (sample, options) = (samples.alike(6, 60, 12, 0.9).split_at_median(), Options { yes_or_no: true })
+  path = trace_path(sample.rows, sample.outcomes, options)
+  expect path.fits.any(fit => fit.screening.has(:recalled))
+  for fit in path.fits { expect_minimum(sample, options, fit) }
+}
+
+test "a required mark that only yes rows have doesn't derail a long path" {
+  // Its coefficient has no best value, and each of the path's steps could push it further.
+  var sample = samples.correlated(u64(each(0..6)), 30, 8, 0.5).split_at_median()
+  for at, outcome in sample.outcomes {
+    sample.rows[at].push(if at % 3 == 0 { outcome } else { 0.0 })
+  }
+
+  expect_optimal_path(sample, Options { yes_or_no: true, required: [8], max_sweeps: 500 })
+}
+
+test "a far outlier on either side doesn't hold up a logistic fit" {
+  var sample = samples.relapses()
+  sample.rows[each(0, 1)][2] = each(1e3, 1e6, -1e6)
+  required: List<Int> = if each(false, true) { [2] } else { [] }
+  expect_optimal_path(sample, Options { yes_or_no: true, required, steps: 10, max_sweeps: 500 })
 }
