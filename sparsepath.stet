@@ -63,11 +63,14 @@ pub fn cross_validate(
   claim terminates
 
   // Bad input is refused, and good input can only be too hard for the arithmetic, or separated.
-  spec is_good =
-    path.is_good_input(rows, outcomes, options) and validation.are_good_folds(folds, rows.size)
+  spec is_good = path.is_good_input(rows, outcomes, options)
+    and validation.are_good_folds(folds, rows.size)
+    and if options.yes_or_no { validation.leave_yes_and_no(folds, outcomes) }
   claim if succeeds { is_good }
   claim if is_good {
-    succeeds or fails :not_converged | :out_of_range or (options.yes_or_no and fails :separated)
+    succeeds
+      or fails :not_converged | :out_of_range
+      or (options.yes_or_no and fails :separated | :separated_in_fold(_))
   }
 
   claim if succeeds { path.is_sound(result.path, options.required, rows[0].size) }
@@ -97,6 +100,10 @@ pub fn cross_validate(
 
   claim if succeeds {
     identical(result.model().penalty, result.scores[result.recommended].penalty)
+  }
+
+  if options.yes_or_no {
+    validation.check_yes_or_no_input(rows, outcomes, folds, options)
   }
 
   whole = trace_path(rows, outcomes, options)

@@ -115,12 +115,8 @@ pub fn Design.new(
     every drift in result.drifts { drift is none }
   }
 
-  width = checked_width(rows)
-  check_outcomes(outcomes, rows.size, is_yes_or_no)
-  for column in required {
-    if not (0 <= column < width) { fail Problem.no_such_column(column) }
-  }
-
+  check_table(rows, outcomes, required, is_yes_or_no)
+  width = rows[0].size
   columns = List.filled_by(width, column => standardize(rows.map(row => row[column])))
   is_required = List.filled_by(width, column => required.has(column))
   drifts = if is_lasso {
@@ -173,6 +169,16 @@ pub fn Design.weighted(
 
 pub spec fn Design.has_columns(self, columns: [Int]) -> Bool {
   every column in columns { 0 <= column < @columns.size }
+}
+
+pub fn check_table(rows: [List<F64>], outcomes: [F64], required: [Int], is_yes_or_no: Bool) {
+  claim succeeds == is_good_table(rows, outcomes, required, is_yes_or_no)
+
+  width = checked_width(rows)
+  check_outcomes(outcomes, rows.size, is_yes_or_no)
+  for column in required {
+    if not (0 <= column < width) { fail Problem.no_such_column(column) }
+  }
 }
 
 fn checked_width(rows: [List<F64>]) -> Size {

@@ -21,6 +21,8 @@ pub type Problem =
   | lacks_yes
   | lacks_no
   | separated
+  | one_sided_fold(Int)
+  | separated_in_fold(Int)
 
 pub Problem is Shown {
   fn text(self) -> Text {
@@ -41,6 +43,9 @@ pub Problem is Shown {
       :lacks_yes => "the outcomes lack a yes"
       :lacks_no => "the outcomes lack a no"
       :separated => "columns with no penalty separate the outcomes, so they have no best fit"
+      :one_sided_fold(label) => "the rows outside fold {label} lack either a yes or a no"
+      :separated_in_fold(label) =>
+        "without fold {label}, columns with no penalty separate the outcomes"
     }
   }
 }

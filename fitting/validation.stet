@@ -1,17 +1,21 @@
 // Scores each penalty on rows that its models weren't fitted on.
 
 import math
-import ./design { are_finite }
+import ./design { are_finite, check_table }
 import ./fit { Fit }
 import ./options { Options, are_falling }
 import ./path { is_good_input, trace_fits }
 import ./problem { Mismatch, Problem, in_range, positive_in_range }
 
+// For scoring, what happened is never less likely than this, so that one row can't outweigh the
+// rest.
+const least_probability = 0.00001
+
 pub data Score {
   penalty: F64,
-  error: F64,  // The mean squared error over all the rows, each predicted without its fold.
+  error: F64,  // The mean error over all the rows, each predicted without its fold.
   standard_error: F64,
-  fold_errors: List<F64>,  // Each fold's mean squared error, from the lowest label to the highest.
+  fold_errors: List<F64>,  // Each fold's mean error, from the lowest label to the highest.
 } where 0.0 <= error <= F64.max_value() and 0.0 <= standard_error <= F64.max_value()
 
 // Some of the table's rows.
@@ -29,6 +33,17 @@ data FoldResult { share: F64, errors: List<F64> }
 // There's a label for each row, and they aren't all the same.
 pub spec fn are_good_folds(folds: [Int], row_count: Int) -> Bool {
   folds.size == row_count and any label in folds { label != folds[0] }
+}
+
+// The rows outside each fold have both a yes and a no.
+pub spec fn leave_yes_and_no(folds: [Int], outcomes: [F64]) -> Bool {
+  every label in folds {
+    leaves(folds, outcomes, label, 1.0) and leaves(folds, outcomes, label, 0.0)
+  }
+}
+
+spec fn leaves(folds: [Int], outcomes: [F64], label: Int, outcome: F64) -> Bool {
+  any row in 0..min(folds.size, outcomes.size) { folds[row] != label and outcomes[row] == outcome }
 }
 
 // What a cross-validation is given, gathered for its claims.
@@ -63,7 +78,7 @@ spec fn is_held_out_error(error: F64, inputs: Inputs, label: Int, step: Int) -> 
       and identical(options, Options { ..inputs.options, penalties: options.penalties })
       and trace_fits(training.rows, training.outcomes, options) returns path
       and 0 <= step < path.fits.size
-      and mean_squared_error(path.fits[step], held_out) returns measured
+      and mean_error(path.fits[step], held_out) returns measured
       and identical(error, measured)
   }
 }
@@ -85,6 +100,37 @@ spec fn holds_rows(subset: Subset, positions: [Int], rows: [List<F64>], outcomes
   }
 }
 
+// Refuses bad input for yes-or-no outcomes. Each fold has to be checked before anything is fitted,
+// or separation could be reported in place of a bad fold.
+pub fn check_yes_or_no_input(rows: [List<F64>], outcomes: [F64], folds: [Int], options: Options) {
+  require options.yes_or_no
+
+  claim succeeds
+    == (is_good_input(rows, outcomes, options)
+      and are_good_folds(folds, rows.size)
+      and leave_yes_and_no(folds, outcomes))
+
+  options.validate()
+  check_table(rows, outcomes, options.required, options.yes_or_no)
+  for label in fold_labels(folds, rows.size) {
+    if not (has_outside(folds, outcomes, label, 1.0) and has_outside(folds, outcomes, label, 0.0)) {
+      fail Problem.one_sided_fold(label)
+    }
+  }
+}
+
+fn has_outside(folds: [Int], outcomes: [F64], label: Int, outcome: F64) -> Bool {
+  require folds.size == outcomes.size
+
+  claim result == leaves(folds, outcomes, label, outcome)
+
+  for row, fold in folds {
+    if fold != label and outcomes[row] == outcome { return true }
+  }
+
+  false
+}
+
 pub fn score_penalties(
   rows: [List<F64>],
   outcomes: [F64],
@@ -99,8 +145,11 @@ pub fn score_penalties(
   claim if succeeds { are_good_folds(folds, rows.size) }
   claim if is_good_input(rows, outcomes, options)
       and are_falling(penalties)
-      and are_good_folds(folds, rows.size) {
-    succeeds or fails :not_converged | :out_of_range
+      and are_good_folds(folds, rows.size)
+      and if options.yes_or_no { leave_yes_and_no(folds, outcomes) } {
+    succeeds
+      or fails :not_converged | :out_of_range
+      or (options.yes_or_no and fails :separated_in_fold(_))
   }
 
   claim if succeeds { identical(result.map(score => score.penalty), penalties) }
@@ -134,13 +183,17 @@ fn score_fold(
   options: Options,
 ) -> FoldResult {
   require outcomes.size == rows.size and folds.size == rows.size
+  proved require folds.has(label)
 
   spec inputs = Inputs { rows, outcomes, folds, penalties, options }
 
   claim if is_good_input(rows, outcomes, options)
       and are_falling(penalties)
-      and are_good_folds(folds, rows.size) {
-    succeeds or fails :not_converged | :out_of_range
+      and are_good_folds(folds, rows.size)
+      and if options.yes_or_no { leave_yes_and_no(folds, outcomes) } {
+    succeeds
+      or fails :not_converged | :out_of_range
+      or (options.yes_or_no and fails :separated_in_fold(_))
   }
 
   claim if succeeds { result.errors.size == penalties.size }
@@ -152,9 +205,12 @@ fn score_fold(
   fold_options = Options { ..options, penalties: copy penalties }
 
   (training, held_out) = split(rows, outcomes, folds, label)
-  path = trace_fits(training.rows, training.outcomes, fold_options)
+  path = trace_fits(training.rows, training.outcomes, fold_options) catch :separated {
+    fail Problem.separated_in_fold(label)
+  }
+
   var errors = List<F64>()
-  for fit in path.fits { errors.push(mean_squared_error(fit, held_out)) }
+  for fit in path.fits { errors.push(mean_error(fit, held_out)) }
 
   FoldResult { share: F64(held_out.rows.size) / F64(rows.size), errors }
 }
@@ -190,6 +246,25 @@ fn split(rows: [List<F64>], outcomes: [F64], folds: [Int], label: Int) -> (Subse
 
   (training, held_out)
 }
+
+fn mean_error(fit: Fit, subset: Subset) -> F64 {
+  claim if every row in subset.rows { row.size == fit.coefficients.size and are_finite(row) } {
+    succeeds or fails :out_of_range
+  }
+
+  if not fit.yes_or_no { return mean_squared_error(fit, subset) }
+
+  var total = 0.0
+  for at, row in subset.rows {
+    yes = fit.predict(row)
+    total += deviance(if subset.outcomes[at] == 1.0 { yes } else { 1.0 - yes })
+  }
+
+  total / F64(subset.rows.size)
+}
+
+// A row's error, given the probability of what happened.
+fn deviance(probability: F64) -> F64 { -2.0 * max(probability, least_probability).ln() }
 
 fn mean_squared_error(fit: Fit, subset: Subset) -> F64 {
   claim if every row in subset.rows { row.size == fit.coefficients.size and are_finite(row) } {
