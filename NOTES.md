@@ -1,5 +1,8 @@
 # Notes
 
+## Open questions
+- If no column would ever enter a yes-or-no path, its one automatic penalty is 0, as for numeric outcomes. A fold can be separated at that penalty, so cross-validation can fail for separation though I asked for no penalty of 0. That follows the ticket's words. Should it score the intercept alone instead?
+
 ## Rules that must always hold
 These hold for both numeric and yes-or-no outcomes.
 1. A predictor that's left out has a coefficient of exactly zero.

@@ -24,6 +24,9 @@ pub data Options {
 
   // Each outcome is 1 for yes or 0 for no, and the fits are logistic.
   yes_or_no: Bool = false,
+
+  // Scores yes-or-no outcomes by the share of wrong calls, in place of the deviance.
+  score_by_mistakes: Bool = false,
 }
 
 // There's at least one penalty, and each is a usable number that's below the one before it.
@@ -39,6 +42,7 @@ pub spec fn are_good_options(options: Options) -> Bool {
     and 0.0 < options.tolerance < 1.0
     and options.steps >= 1
     and options.max_sweeps >= 1
+    and if options.score_by_mistakes { options.yes_or_no }
     and if options.penalties is some(given) { are_falling(given) }
 }
 
@@ -50,6 +54,7 @@ internal fn Options.validate(self) {
   demand(0.0 < @last_ratio < 1.0, "last_ratio", "above 0 and below 1")
   demand(0.0 < @tolerance < 1.0, "tolerance", "above 0 and below 1")
   demand(@max_sweeps >= 1, "max_sweeps", "at least 1")
+  demand(@yes_or_no or not @score_by_mistakes, "score_by_mistakes", "false for numeric outcomes")
 
   given = @penalties else return
   demand(not given.is_empty(), "penalties", "at least one number")

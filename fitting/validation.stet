@@ -11,6 +11,9 @@ import ./problem { Mismatch, Problem, in_range, positive_in_range }
 // rest.
 const least_probability = 0.00001
 
+// A probability that's this near a half is no call, and counts as half a mistake.
+const toss_up = 0.000001
+
 pub data Score {
   penalty: F64,
   error: F64,  // The mean error over all the rows, each predicted without its fold.
@@ -78,7 +81,7 @@ spec fn is_held_out_error(error: F64, inputs: Inputs, label: Int, step: Int) -> 
       and identical(options, Options { ..inputs.options, penalties: options.penalties })
       and trace_fits(training.rows, training.outcomes, options) returns path
       and 0 <= step < path.fits.size
-      and mean_error(path.fits[step], held_out) returns measured
+      and mean_error(path.fits[step], held_out, options.score_by_mistakes) returns measured
       and identical(error, measured)
   }
 }
@@ -168,7 +171,8 @@ pub fn score_penalties(
   }
 
   var scores = List<Score>()
-  for step, penalty in penalties { scores.push(pool(results, step, penalty)) }
+  called_rows: Size? = if options.score_by_mistakes { rows.size } else { none }
+  for step, penalty in penalties { scores.push(pool(results, step, penalty, called_rows)) }
 
   scores
 }
@@ -210,7 +214,9 @@ fn score_fold(
   }
 
   var errors = List<F64>()
-  for fit in path.fits { errors.push(mean_error(fit, held_out)) }
+  for fit in path.fits {
+    errors.push(mean_error(fit, held_out, options.score_by_mistakes))
+  }
 
   FoldResult { share: F64(held_out.rows.size) / F64(rows.size), errors }
 }
@@ -247,7 +253,7 @@ fn split(rows: [List<F64>], outcomes: [F64], folds: [Int], label: Int) -> (Subse
   (training, held_out)
 }
 
-fn mean_error(fit: Fit, subset: Subset) -> F64 {
+fn mean_error(fit: Fit, subset: Subset, by_mistakes: Bool) -> F64 {
   claim if every row in subset.rows { row.size == fit.coefficients.size and are_finite(row) } {
     succeeds or fails :out_of_range
   }
@@ -256,15 +262,21 @@ fn mean_error(fit: Fit, subset: Subset) -> F64 {
 
   var total = 0.0
   for at, row in subset.rows {
-    yes = fit.predict(row)
-    total += deviance(if subset.outcomes[at] == 1.0 { yes } else { 1.0 - yes })
+    (probability, is_yes) = (fit.predict(row), subset.outcomes[at] == 1.0)
+    total += if by_mistakes { mistake(probability, is_yes) } else { deviance(probability, is_yes) }
   }
 
   total / F64(subset.rows.size)
 }
 
-// A row's error, given the probability of what happened.
-fn deviance(probability: F64) -> F64 { -2.0 * max(probability, least_probability).ln() }
+fn deviance(probability: F64, is_yes: Bool) -> F64 {
+  -2.0 * max(if is_yes { probability } else { 1.0 - probability }, least_probability).ln()
+}
+
+fn mistake(probability: F64, is_yes: Bool) -> F64 {
+  if (probability - 0.5).abs() <= toss_up { return 0.5 }
+  if (probability > 0.5) == is_yes { 0.0 } else { 1.0 }
+}
 
 fn mean_squared_error(fit: Fit, subset: Subset) -> F64 {
   claim if every row in subset.rows { row.size == fit.coefficients.size and are_finite(row) } {
@@ -279,7 +291,9 @@ fn mean_squared_error(fit: Fit, subset: Subset) -> F64 {
   in_range(math.dot(misses, misses) / F64(misses.size))
 }
 
-fn pool(results: [FoldResult], step: Int, penalty: F64) -> Score {
+// If the errors are mistakes, `called_rows` is the number of rows. Those errors often tie, with
+// each other or with the limit of one standard error, and rounding mustn't break the tie.
+fn pool(results: [FoldResult], step: Int, penalty: F64, called_rows: Size? = none) -> Score {
   proved require every fold in results { 0 <= step < fold.errors.size }
 
   claim succeeds or fails :out_of_range
@@ -288,7 +302,11 @@ fn pool(results: [FoldResult], step: Int, penalty: F64) -> Score {
     identical(result.fold_errors, results.map(fold => fold.errors[step]))
   }
 
-  error = results.sum(fold => fold.share * fold.errors[step])
+  var error = results.sum(fold => fold.share * fold.errors[step])
+  if called_rows is some(count) {
+    halves = 2.0 * F64(count)
+    error = (error * halves).round() / halves
+  }
 
   // The errors are squares already, and hypot doesn't overflow as squaring them again could.
   var deviation = 0.0
@@ -296,10 +314,16 @@ fn pool(results: [FoldResult], step: Int, penalty: F64) -> Score {
     deviation = deviation.hypot(fold.share.sqrt() * (fold.errors[step] - error))
   }
 
+  var standard_error = deviation / F64(results.size - 1).sqrt()
+  if called_rows is not none and standard_error > 0.0 {
+    // This rounds it up, by as much as the sums above could have rounded it down.
+    standard_error += (F64(results.size) + 4.0) * F64.epsilon() * (error + standard_error)
+  }
+
   Score {
     penalty,
     error: checked_error(error),
-    standard_error: checked_error(deviation / F64(results.size - 1).sqrt()),
+    standard_error: checked_error(standard_error),
     fold_errors: results.map(fold => fold.errors[step]),
   }
 }

@@ -81,6 +81,8 @@ test "a bad option is refused by name" {
   expect refusal(Options { tolerance: bad }) == "tolerance must be above 0 and below 1"
   expect refusal(Options { steps: 0 }) == "steps must be at least 1"
   expect refusal(Options { max_sweeps: 0 }) == "max_sweeps must be at least 1"
+  expect refusal(Options { score_by_mistakes: true })
+    == "score_by_mistakes must be false for numeric outcomes"
 }
 
 test "bad penalties are refused" {

@@ -20,6 +20,16 @@ test "a held-out row's error is its deviance" {
   expect best == 3 and recommended == 1
 }
 
+test "scoring by mistakes counts wrong calls, and changes no fit" {
+  Selection { path, scores, best, recommended } =
+    validated(relapses(), thirds, Options { ..five_steps, score_by_mistakes: true })
+  expect shown(scores.map(score => score.error)) == "0.5000, 0.4167, 0.2500, 0.1667, 0.2500"
+  expect shown(scores.map(score => score.standard_error))
+    == "0.0000, 0.0833, 0.1443, 0.1667, 0.1443"
+  expect best == 3 and recommended == 2
+  expect path == validated(relapses(), thirds, five_steps).path
+}
+
 // Without fold 1 this is the staircase, and without fold 0 it's separated the other way.
 fn with_outlier() -> (Sample, List<Int>) {
   Sample { rows, outcomes } = staircase()
@@ -40,6 +50,12 @@ test "if only folds are separated, the failure names the lowest" {
   expect validated(sample, [9, 9, 9, 9, -4, -4], options) fails :separated_in_fold(-4)
   expect validated(sample, [1, 2, 3, 4, 5, 6], options) fails :separated_in_fold(5)
   expect validated(staircase(), [0, 1, 2, 3], options) fails :separated
+}
+
+test "if no column would enter, the one penalty is 0, and a fold can be separated at it" {
+  sample = Sample { ..staircase(), outcomes: [1.0, 0.0, 0.0, 1.0] }
+  expect trace_path(sample.rows, sample.outcomes, Options { yes_or_no: true }).penalties() == [0.0]
+  expect validated(sample, [0, 1, 2, 3]) fails :separated_in_fold(0)
 }
 
 test "the rows outside each fold need a yes and a no, but those inside don't" {
@@ -119,12 +135,56 @@ test "deviances match a plain version, on shuffled folds of unequal size" (
   }
 }
 
+test "scored by mistakes, the best and recommended steps are those of exact arithmetic" (
+  seed: u64,
+) {
+  (sample, folds) = drawn(seed)
+  selection =
+    validated(sample, folds, Options { steps: 12, last_ratio: 0.05, score_by_mistakes: true })
+  by_fold = chances(sample, folds, Options { penalties: selection.path.penalties() })
+  halves = by_fold.map(steps => steps.map(rows => {
+    rows.count(chance => chance < 0.499999) + rows.count(chance => chance <= 0.500001)
+  }))
+
+  n = folds.size
+  totals = List.filled_by(selection.scores.size, step => halves.sum(counts => counts[step]))
+  expect selection.scores.map(score => score.error) == totals.map(total => F64(total) / F64(2 * n))
+
+  best = totals.find_min_by(total => total) else panic("there's a step")
+  expect selection.best == best
+
+  // In halves of a mistake, the squared standard error is `scatter / divisor`.
+  sizes = by_fold.map(steps => steps[0].size)
+  var product = 1, scatter = 0
+  for size in sizes { product *= size }
+  for fold, size in sizes {
+    scatter += (n * halves[fold][best] - size * totals[best]).pow(2) * (product / size)
+  }
+
+  divisor = product * n * (sizes.size - 1)
+  expect (F64(2 * n) * selection.scores[best].standard_error).is_near(
+    (F64(scatter) / F64(divisor)).sqrt(),
+    1e-12,
+  )
+  expect totals.find_where(total => (total - totals[best]).pow(2) * divisor <= scatter)
+    == selection.recommended
+}
+
 const extremes = [0.0, 1.0, -3.0, 1e-150, 1e150, 5e-324, F64.max_value(), -F64.max_value()]
 
 test "extreme numbers give finite deviances or say that they can't" (picks: [u8; 12]) {
   numbers = picks.map(pick => extremes[pick % 8])
   rows = List.filled_by(6, row => copy numbers[2 * row..2 * row + 2])
   sample = Sample { rows, outcomes: [0.0, 0.0, 0.0, 1.0, 1.0, 1.0] }
-  selection = validated(sample, thirds[..6], Options { steps: 4 }) catch :out_of_range { return }
+  selection = validated(sample, thirds[..6], Options { steps: 4 }) catch problem {
+    if problem is :separated_in_fold(_) {
+      expect trace_path(rows, sample.outcomes, Options { yes_or_no: true }).penalties() == [0.0]
+    } else {
+      expect problem == :out_of_range
+    }
+
+    return
+  }
+
   expect selection.scores.all(score => score.fold_errors.all(error => 0.0 <= error < 23.03))
 }
