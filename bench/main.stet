@@ -3,7 +3,14 @@ import random
 import sparsepath { Options, cross_validate }
 
 // Each column has the given correlation with the one before it, as in a spectrum.
-fn time(height: Size, width: Size, correlation: F64, lasso_share: F64, steps: Int = 100) {
+fn time(
+  height: Size,
+  width: Size,
+  correlation: F64,
+  lasso_share: F64,
+  steps: Int = 100,
+  yes_or_no: Bool = false,
+) {
   var rng = random.new(1), rows = List<List<F64>>(), outcomes = List<F64>()
   for _ in 0..height {
     var row = List<F64>(), value = rng.normal()
@@ -12,14 +19,22 @@ fn time(height: Size, width: Size, correlation: F64, lasso_share: F64, steps: In
       row.push(value)
     }
 
-    outcomes.push(3.0 * row[0] - 2.0 * row[width / 2] + row[width - 1] + 0.5 * rng.normal())
+    outcome = 3.0 * row[0] - 2.0 * row[width / 2] + row[width - 1] + 0.5 * rng.normal()
+    outcomes.push(
+      if not yes_or_no { outcome } else if outcome + rng.normal() > 0.0 { 1.0 } else { 0.0 }
+    )
     rows.push(row)
   }
 
-  label = "{height} x {width}, correlation {correlation}, lasso share {lasso_share}, {steps} steps"
+  shape = "{height} x {width}{if yes_or_no { " yes or no" } else { "" }}"
+  label = "{shape}, correlation {correlation}, lasso share {lasso_share}, {steps} steps"
   folds = List.filled_by(height, row => row % 10)
   start = Clock.monotonic()
-  selection = cross_validate(rows, outcomes, folds, Options { lasso_share, steps }) catch problem {
+  selection = cross_validate(rows, outcomes, folds, Options {
+    lasso_share,
+    steps,
+    yes_or_no,
+  }) catch problem {
     Console.print("{label}: {problem}")
     return
   }
@@ -29,12 +44,14 @@ fn time(height: Size, width: Size, correlation: F64, lasso_share: F64, steps: In
 }
 
 fn main() {
-  for lasso_share in [1.0, 0.5, 0.05] {
-    for correlation in [0.0, 0.9, 0.9999] {
-      for steps in [100, 5] { time(100, 500, correlation, lasso_share, steps) }
+  for yes_or_no in [false, true] {
+    for lasso_share in [1.0, 0.5, 0.05] {
+      for correlation in [0.0, 0.9, 0.9999] {
+        for steps in [100, 5] { time(100, 500, correlation, lasso_share, steps, yes_or_no) }
+      }
     }
-  }
 
-  time(200, 10_000, 0.5, 1.0)
-  time(5000, 500, 0.5, 1.0)
+    time(200, 10_000, 0.5, 1.0, 100, yes_or_no)
+    time(5000, 500, 0.5, 1.0, 100, yes_or_no)
+  }
 }
