@@ -36,7 +36,7 @@ pub fn trace_path(rows: [List<F64>], outcomes: [F64], options: Options = Options
 
   // Bad input is refused, and good input can only be too hard for the arithmetic, or separated.
   spec is_good = path.is_good_input(rows, outcomes, options)
-  claim if succeeds { is_good }
+  claim if succeeds or fails :separated { is_good }
   claim if is_good {
     succeeds or fails :not_converged | :out_of_range or (options.yes_or_no and fails :separated)
   }
@@ -67,6 +67,7 @@ pub fn cross_validate(
     and validation.are_good_folds(folds, rows.size)
     and if options.yes_or_no { validation.leave_yes_and_no(folds, outcomes) }
   claim if succeeds { is_good }
+  claim if options.yes_or_no and fails :separated | :separated_in_fold(_) { is_good }
   claim if is_good {
     succeeds
       or fails :not_converged | :out_of_range

@@ -114,5 +114,10 @@ pub fn Fit.predict(self, row: [F64]) -> F64 fails Problem {
   }
 
   if not prediction.is_finite() { fail Problem.out_of_range }
-  if @yes_or_no { probability(prediction) } else { prediction }
+  if not @yes_or_no { return prediction }
+
+  // No finite log-odds fail this check. It's here because the prover can't follow `exp`.
+  chance = probability(prediction)
+  if not (0.0 <= chance <= 1.0) { fail Problem.out_of_range }
+  chance
 }

@@ -79,7 +79,7 @@ pub spec fn is_good_input(rows: [List<F64>], outcomes: [F64], options: Options) 
 }
 
 pub fn trace_path(rows: [List<F64>], outcomes: [F64], options: Options) -> FitPath {
-  claim if succeeds { is_good_input(rows, outcomes, options) }
+  claim if succeeds or fails :separated { is_good_input(rows, outcomes, options) }
   claim if is_good_input(rows, outcomes, options) {
     succeeds or fails :not_converged | :out_of_range or (options.yes_or_no and fails :separated)
   }
@@ -99,7 +99,7 @@ pub fn trace_path(rows: [List<F64>], outcomes: [F64], options: Options) -> FitPa
 pub data Trace { design: Design, fits: List<Fit>, solutions: List<Solution> }
 
 pub fn trace_fits(rows: [List<F64>], outcomes: [F64], options: Options) -> Trace {
-  claim if succeeds { is_good_input(rows, outcomes, options) }
+  claim if succeeds or fails :separated { is_good_input(rows, outcomes, options) }
   claim if is_good_input(rows, outcomes, options) {
     succeeds or fails :not_converged | :out_of_range or (options.yes_or_no and fails :separated)
   }

@@ -209,6 +209,14 @@ fn score_fold(
   fold_options = Options { ..options, penalties: copy penalties }
 
   (training, held_out) = split(rows, outcomes, folds, label)
+  prove if leaves(folds, outcomes, label, 1.0) {
+    any outcome in training.outcomes { outcome == 1.0 }
+  }
+
+  prove if leaves(folds, outcomes, label, 0.0) {
+    any outcome in training.outcomes { outcome == 0.0 }
+  }
+
   path = trace_fits(training.rows, training.outcomes, fold_options) catch :separated {
     fail Problem.separated_in_fold(label)
   }
