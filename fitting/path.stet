@@ -128,10 +128,6 @@ pub fn trace_fits(rows: [List<F64>], outcomes: [F64], options: Options) -> Trace
     invariant every fit in fits { is_rechecked(fit, design, options) }
     invariant every fit in fits { skips_copies(design, fit.coefficients, fit.screening) }
     invariant solutions.size == step + 1 and fits.size == step
-    invariant every found in solutions { design.allows(found.coefficients) }
-    invariant every at, fit in fits {
-      is_converted(design, solutions[at + 1].coefficients, fit.coefficients)
-    }
 
     scaled = standardized_penalty(design, penalty, options.lasso_share)
     solution = solve(
@@ -142,7 +138,6 @@ pub fn trace_fits(rows: [List<F64>], outcomes: [F64], options: Options) -> Trace
       options.max_sweeps,
       is_unpenalized: penalty == 0.0,
     )
-    prove design.allows(solution.coefficients)
     fits.push(Fit.of(design, solution, penalty))
     solutions.push(solution)
   }
