@@ -1,6 +1,6 @@
 // Checks that the caller's tolerance and limit on sweeps reach every fit, including the folds'.
 import sparsepath { Options, cross_validate, trace_path }
-import ./samples
+import ./samples { Sample }
 
 test "a path fails if its sweeps run out, and a looser tolerance needs fewer" {
   sample = samples.correlated(6, 20, 12, 0.5)
@@ -46,4 +46,11 @@ test "the caller's tolerance decides how faint a predictor is too faint" {
 
   below = trace_path(rows, rows.map(row => row[0] + 0.5 * tolerance * row[1]), options)
   expect below.penalties() == [0.0] and below.fits[0].predictors() == [0]
+}
+
+test "a logistic fit fails if its sweeps run out, and a looser tolerance needs fewer" {
+  Sample { rows: patients, outcomes: relapsed } = samples.relapses()
+  options = Options { yes_or_no: true, penalties: [0.1], max_sweeps: 10 }
+  expect trace_path(patients, relapsed, options) fails :not_converged
+  expect trace_path(patients, relapsed, Options { ..options, tolerance: 0.01 }) succeeds
 }

@@ -67,6 +67,28 @@ test "the lasso leaves out a copy" {
   expect shown(fit) == "-1.0387; 0, -0.2152, 0.4970, 0" and fit.screening[3] == :skipped
 }
 
+test "swapping yes with no, and changing a column's units, only swaps the probabilities" {
+  (sample, unit) = (relapses(), each(1e200, -1e-200))
+  rows = sample.rows.map(row => row.map(value => (value + 1000.0) * unit))
+  options = Options { lasso_share: each(1.0, 0.5), steps: 10 }
+  swapped =
+    traced(Sample { rows, outcomes: sample.outcomes.map(outcome => 1.0 - outcome) }, options)
+  path = traced(sample, options)
+  expect swapped.entries == path.entries
+  for step, fit in path.fits {
+    expect (fit.predict(sample.rows[0]) + swapped.fits[step].predict(rows[0])).is_near(1.0, 1e-7)
+  }
+}
+
+test "the order is found across any gap between penalties, and with any share for the lasso" {
+  path = traced(relapses(), Options { penalties: [F64.max_value(), 0.0] })
+  expect path.entries.map(entry => entry.column) == [2, 1, 0]
+
+  // With so much ridge the columns barely affect each other, so they enter by their correlations.
+  nearly_ridge = Options { penalties: [0.5], lasso_share: each(1e-9, 1e-300, 5e-324) }
+  expect traced(relapses(), nearly_ridge).entries.map(entry => entry.column) == [2, 1, 0]
+}
+
 test "an elastic net's ridge is on the log-odds, and a required column has no penalty" {
   net = traced(relapses(), Options { penalties: [0.1], lasso_share: 0.5 })
   expect shown(net.fits[0]) == "-0.9127; 0, -0.2378, 0.4861"

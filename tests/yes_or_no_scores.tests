@@ -170,6 +170,15 @@ test "scored by mistakes, the best and recommended steps are those of exact arit
     == selection.recommended
 }
 
+test "ten folds of a wide table need few sweeps, and find the real predictors" {
+  set_time_limit(120s)
+  sample = samples.correlated(1, 100, 500, 0.3).split_at_median()
+  selection = validated(sample, List.filled_by(100, row => row % 10), Options { max_sweeps: 200 })
+  expect selection.scores.size == 100
+  expect selection.path.entries[..2].map(entry => entry.column) == [0, 3]
+  expect [0, 3].all(column => selection.model().predictors().has(column))
+}
+
 const extremes = [0.0, 1.0, -3.0, 1e-150, 1e150, 5e-324, F64.max_value(), -F64.max_value()]
 
 test "extreme numbers give finite deviances or say that they can't" (picks: [u8; 12]) {
@@ -177,12 +186,9 @@ test "extreme numbers give finite deviances or say that they can't" (picks: [u8;
   rows = List.filled_by(6, row => copy numbers[2 * row..2 * row + 2])
   sample = Sample { rows, outcomes: [0.0, 0.0, 0.0, 1.0, 1.0, 1.0] }
   selection = validated(sample, thirds[..6], Options { steps: 4 }) catch problem {
-    if problem is :separated_in_fold(_) {
-      expect trace_path(rows, sample.outcomes, Options { yes_or_no: true }).penalties() == [0.0]
-    } else {
-      expect problem == :out_of_range
-    }
-
+    expect problem == :out_of_range
+      or (problem is :separated_in_fold(_)
+        and trace_path(rows, sample.outcomes, Options { yes_or_no: true }).penalties() == [0.0])
     return
   }
 
