@@ -1,5 +1,5 @@
 # sparsepath
-A Stet package for regression with many candidate predictors and few rows. It traces lasso and elastic-net fits from no predictors to many, scores each by cross-validation, and recommends the simplest that does about as well as the best.
+A Stet package for regression with many candidate predictors and few rows. It traces lasso and elastic-net fits from no predictors to many, scores each by cross-validation, and recommends the simplest that does about as well as the best. The outcomes can be numbers, or yes or no.
 
 Add it to your project with `stet add DIR stats/sparsepath`, where DIR is this folder.
 
@@ -22,6 +22,27 @@ fn main() {
 ```
 demo/main.stet is a longer example, which looks for three genes among 300. Build it with `stet build demo/main.stet -o tmp/demo`.
 
+For a yes-or-no outcome, pass 1 for yes and 0 for no, and say so:
+```stet
+import stats/sparsepath { Options, cross_validate }
+
+fn main() {
+  patients: List<List<F64>> = [
+    [6.0, 0.0, 2.0], [4.0, 4.0, 7.0], [2.0, 2.0, 3.0], [7.0, 1.0, 2.0],
+    [3.0, 3.0, 0.0], [6.0, 8.0, 1.0], [2.0, 9.0, 9.0], [8.0, 6.0, 3.0],
+    [8.0, 8.0, 3.0], [4.0, 7.0, 2.0], [9.0, 1.0, 4.0], [3.0, 6.0, 3.0],
+  ]
+  relapsed = [0.0, 1.0, 1.0, 1.0, 0.0, 0.0, 1.0, 0.0, 0.0, 0.0, 1.0, 0.0]
+  folds = [0, 1, 2, 0, 1, 2, 0, 1, 2, 0, 1, 2]
+
+  selection = cross_validate(patients, relapsed, folds, Options { yes_or_no: true })
+  model = selection.model()
+  Console.print("{model.predictors()}")  // [2]
+  Console.print(model.coefficients[2].exp().to_fixed(2))  // 1.20, the odds ratio for one unit
+  Console.print(model.predict([5.0, 2.0, 6.0]).to_fixed(2))  // 0.54, the probability of yes
+}
+```
+
 ## Calls and results
 `cross_validate(rows, outcomes, folds, options)` returns a `Selection`, and `trace_path(rows, outcomes, options)` returns just its `path`. The options can be left out. Both fail with a `Problem`, which prints as a message. Rows, columns and steps count from 0.
 
@@ -29,7 +50,7 @@ demo/main.stet is a longer example, which looks for three genes among 300. Build
 |-|-|
 | `model()` | The recommended `Fit`. |
 | `recommended`, `best` | The recommended step, and the step with the lowest error. |
-| `scores[step]` | The `penalty`, its mean squared `error` on held-out rows, the `standard_error`, and the `fold_errors`. |
+| `scores[step]` | The `penalty`, its mean `error` on held-out rows, which for numeric outcomes is the squared error, the `standard_error`, and the `fold_errors`. |
 | `path.entries` | Each predictor's `column` and first `step`, in the order that they enter. |
 | `path.fits[step]` | A `Fit` to all the rows, in your units: `penalty`, `intercept`, `coefficients`, `predictors()` and `predict(row)`. Its `screening` says whether each column was `:kept`, `:skipped`, or screened out and then `:recalled`. |
 
@@ -41,9 +62,11 @@ demo/main.stet is a longer example, which looks for three genes among 300. Build
 | `penalties` | automatic | Your own penalties instead, strongest first. |
 | `tolerance` | 1e-9 | How far a column may be from its optimality condition, on the scale of a correlation. |
 | `max_sweeps` | 100,000 | The passes that one fit may take before the call fails. |
+| `yes_or_no` | false | The outcomes are 1 for yes and 0 for no, and the fits are logistic. It's never guessed. |
+| `score_by_mistakes` | false | Scores yes-or-no outcomes by wrong calls instead of deviance. It's a bad option for numeric ones. |
 
 ## The method
-With n rows, `a` for `lasso_share`, and `z[j]` for coefficient j times its column's standard deviation, each fit minimizes
+With n rows, `a` for `lasso_share`, and `z[j]` for coefficient j times its column's standard deviation, each fit to numeric outcomes minimizes
 
     sum(residual²) / 2n + penalty * sum(a * |z[j]| + (1 - a) * z[j]² / (2 * sd(outcomes)))
 
@@ -74,10 +97,37 @@ So on a small table they agree to about 14 digits, and a conversion that was rou
 
 A left-out copy is rechecked on its own values, like any column. It has to be within `tolerance`, or if that's smaller, within twice the roundings that lie between it and the column that stays. With the default `tolerance`, that only matters for values some 100,000 times their standard deviation, or for a million rows.
 
+### Yes-or-no outcomes
+A row's log-odds `t` is the intercept plus each coefficient times its value, and each fit minimizes
+
+    mean(log(1 + exp(t)) - outcome * t) + penalty * sum(a * |z[j]| + (1 - a) * z[j]² / 2)
+
+The intercept and the required columns have no penalty. Screening, copies and the entry order work as above. Such a `Fit` has `yes_or_no` set, and `predict` returns the probability of yes. Huge log-odds give 0 or 1, and only fail if they overflow a float.
+
+Each fit takes a few Newton steps, and solves each by the same descent. `max_sweeps` counts the passes of all the steps together. `tolerance` bounds the miss in the intercept's condition and in each standardized column's, divided by the outcomes' standard deviation. If one value lies some 100 million times further out than the rest of its column, rounding is as large as the default `tolerance`. A fit can then miss by a few times that, or not converge.
+
+Ten folds of a 100 × 500 table take about 0.3 s for the lasso, and up to a few seconds for an elastic net on nearly identical columns. A tall table is much slower than with numeric outcomes: 5,000 × 500 takes about 100 s, against 6 s.
+
+A held-out row's error is its deviance, which is -2 times the natural log of the probability given to what happened. For scoring alone, a probability below 0.00001 counts as 0.00001. With `score_by_mistakes`, a row is called yes if its probability is above a half, and its error is 1 if that's wrong and otherwise 0. A probability within 0.000001 of a half has an error of 0.5.
+
+| `Problem` | When |
+|-|-|
+| `:not_yes_or_no(row)` | This is the first row whose outcome isn't exactly 1 or 0. |
+| `:lacks_yes`, `:lacks_no` | The outcomes are all of one kind. |
+| `:one_sided_fold(label)` | This is the lowest fold that leaves the other rows all of one kind. Its own rows may be. |
+| `:separated` | The required columns separate the outcomes, or all the columns do at a penalty of 0. |
+| `:separated_in_fold(label)` | That only happens without some fold's rows, and this is the lowest such fold. |
+
+Columns separate the outcomes if some weighted sum of them is higher in every yes row than in any no row. Without a penalty they then have no best fit. Separation by penalized columns is normal on wide tables, and the path runs to its last step.
+
+**The limit:** if the columns would separate but for rows that tie, or `tolerance` is too loose to tell, you may get either that failure or a fit within `tolerance`. A required mark that only yes rows have is an example. In such a fit its coefficient is large, and the size means nothing.
+
 ## What's proved and what's tested
+All of this covers both kinds of outcome.
+
 Proved for every call:
 - Nothing in the package panics, short of running out of memory, and `trace_path` and `cross_validate` always end.
-- A bad table, bad outcomes, bad folds or a bad option is refused. Good input is never called bad: it can only fail with `:not_converged` or `:out_of_range`.
+- A bad table, bad outcomes, bad folds or a bad option is refused. Good input is never called bad: it can only fail with `:not_converged` or `:out_of_range`, or with yes-or-no outcomes, for separation. Bad yes-or-no input is never reported as separated.
 - Every fit, in the folds and for the entry order too, is searched for with your `tolerance` and `max_sweeps`.
 
 Proved for every call that returns a result:
@@ -91,11 +141,15 @@ Proved for every call that returns a result:
 - Within a step, required predictors come first, by column. Another is only listed before a second if a rechecked fit has it while the second has yet to enter, at that penalty or one that ties with it.
 - A copy that was found is `:skipped`, and exactly zero, in every fit. A column is only left out that way by the lasso, if it isn't required, and if it compares as a copy of a required or lower-numbered one.
 
-Checked on every call: a fit is accepted only when every column, even one that's screened out or left out as a copy, meets its optimality condition on freshly computed residuals. It's proved that each fit you get has coefficients that passed that check, on your table, at that fit's penalty and with your options, and that were then only rescaled to your units.
+Checked on every call: a fit is accepted only when every column, even one that's screened out or left out as a copy, meets its optimality condition on freshly computed residuals. So must a logistic fit's intercept. It's proved that each fit you get has coefficients that passed that check, on your table, at that fit's penalty and with your options, and that were then only rescaled to your units. The same goes for a logistic fit's intercept, and each fit has your `yes_or_no`.
+
+Also checked on every call: `predict` never returns a probability that's below 0, above 1 or NaN. That all finite log-odds pass this check is only tested.
 
 The proofs stop at the arithmetic, which the claims share with the code, and they assume that Stet's library does what it says. These are only tested:
 - That the standardizing, the condition and the intercept are right, so that fits minimize the objective above, with exact zeros for the columns that the penalty leaves out. The tests recompute the condition independently, in the caller's units.
-- The arithmetic of predictions, errors and standard errors. The tests compare it with a plain version, on drawn tables with shuffled folds of unequal size.
+- The arithmetic of predictions, errors, deviances, mistakes and standard errors. The tests compare it with a plain version, on drawn tables with shuffled folds of unequal size.
+- That separation is found when it's there and only then, and which fold is named. The tests compare it with trying every direction on small tables.
+- That rounding breaks no tie between counts of mistakes. The tests compare the best and recommended steps with whole-number arithmetic.
 - The values of the automatic penalties, and when there's just one.
 - That the fits behind the order within a step lie between that step's penalty and the one before, and what counts as a tie. The tests compare the order with a path whose penalties are 0.1% apart.
 - That every copy is found, how two columns are compared, and the room that a copy's recheck has for rounding.

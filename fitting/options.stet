@@ -16,10 +16,11 @@ pub data Options {
   // Your own penalties, strongest first, in place of those.
   penalties: List<F64>? = none,
 
-  // How far a column may be from its optimality condition, on the scale of a correlation.
+  // How far a column may be from its optimality condition, on the scale of a correlation. For
+  // yes-or-no outcomes, that goes for the intercept too.
   tolerance: F64 = 1e-9,
 
-  // How many passes of coordinate descent one fit may take.
+  // How many passes of coordinate descent one fit may take, in all.
   max_sweeps: Int = 100_000,
 
   // Each outcome is 1 for yes or 0 for no, and the fits are logistic.
