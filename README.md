@@ -120,6 +120,8 @@ A held-out row's error is its deviance, which is -2 times the natural log of the
 
 Columns separate the outcomes if some weighted sum of them is higher in every yes row than in any no row. Without a penalty they then have no best fit. Separation by penalized columns is normal on wide tables, and the path runs to its last step.
 
+If no column would ever enter, the automatic path is the single penalty 0. A fold that's separated there is a failure, though you asked for no such penalty. Passing your own `penalties`, all above 0, avoids it.
+
 **The limit:** if the columns would separate but for rows that tie, or `tolerance` is too loose to tell, you may get either that failure or a fit within `tolerance`. A required mark that only yes rows have is an example. In such a fit its coefficient is large, and the size means nothing.
 
 ## What's proved and what's tested

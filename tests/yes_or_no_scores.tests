@@ -56,6 +56,7 @@ test "if no column would enter, the one penalty is 0, and a fold can be separate
   sample = Sample { ..staircase(), outcomes: [1.0, 0.0, 0.0, 1.0] }
   expect trace_path(sample.rows, sample.outcomes, Options { yes_or_no: true }).penalties() == [0.0]
   expect validated(sample, [0, 1, 2, 3]) fails :separated_in_fold(0)
+  expect validated(sample, [0, 1, 2, 3], five_steps) succeeds
 }
 
 test "the rows outside each fold need a yes and a no, but those inside don't" {
