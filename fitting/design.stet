@@ -3,7 +3,7 @@
 import math
 import ./copies { find_copies, is_redundant }
 import ./problem { Cell, Mismatch, Problem, in_range }
-import ./vectors { largest_magnitude, subtract_multiple }
+import ./vectors { Centered, centered, subtract_multiple }
 
 // Numbers whose standard deviation is at most this share of their size differ only by rounding, as
 // 0.1 + 0.2 and 0.3 do. Scaling that difference up would make a predictor out of nothing.
@@ -220,14 +220,8 @@ fn standardize(numbers: [F64]) -> Standardized {
   claim if succeeds { result.values.size == numbers.size }
   claim succeeds or fails :out_of_range
 
-  // Scaling by a power of two loses no digits, and keeps huge and tiny numbers' squares in range.
-  (_, exponent) = largest_magnitude(numbers).frexp()
-  var values = numbers.map(number => number.ldexp(-exponent))
-
-  // The second pass removes the first one's rounding, which matters for numbers such as timestamps.
-  rough_mean = center(edit values)
-  mean = (rough_mean + center(edit values)).ldexp(exponent)
-
+  Centered { deviations, exponent, mean } = centered(numbers)
+  var values = deviations
   length = math.dot(values, values).sqrt()
   spread = length / F64(values.size).sqrt()
   if spread <= rounding_noise {
@@ -236,11 +230,4 @@ fn standardize(numbers: [F64]) -> Standardized {
 
   for edit value in values { value /= length }
   Standardized { values, mean, spread: in_range(spread.ldexp(exponent)) }
-}
-
-// Subtracts the mean, and returns it.
-fn center(edit values: [F64]) -> F64 {
-  mean = math.sum(values) / F64(values.size)
-  for edit value in values { value -= mean }
-  mean
 }

@@ -1,5 +1,7 @@
 // Small operations on lists of floats.
 
+import math
+
 pub simd fn subtract_multiple(edit target: [F64], factor: F64, values: [F64]) {
   require values.size == target.size
 
@@ -22,4 +24,27 @@ pub fn nonzero_positions(numbers: [F64]) -> List<Int> {
   }
 
   positions
+}
+
+// Each number is the mean, plus its deviation times 2 to the power of `exponent`.
+pub data Centered { deviations: List<F64>, exponent: Int, mean: F64 }
+
+pub fn centered(numbers: [F64]) -> Centered {
+  claim result.deviations.size == numbers.size
+
+  // Scaling by a power of two loses no digits, and keeps huge and tiny numbers' squares in range.
+  (_, exponent) = largest_magnitude(numbers).frexp()
+  var deviations = numbers.map(number => number.ldexp(-exponent))
+
+  // The second pass removes the first one's rounding, which matters for numbers such as timestamps.
+  rough_mean = center(edit deviations)
+  mean = (rough_mean + center(edit deviations)).ldexp(exponent)
+  Centered { deviations, exponent, mean }
+}
+
+// Subtracts the mean, and returns it.
+fn center(edit values: [F64]) -> F64 {
+  mean = math.sum(values) / F64(values.size)
+  for edit value in values { value -= mean }
+  mean
 }
