@@ -2,6 +2,7 @@
 
 import math
 import ./copies { find_copies, is_redundant }
+import ./missing { filled, mean_of_known }
 import ./problem { Cell, Mismatch, Problem, in_range }
 import ./vectors { Centered, centered, subtract_multiple }
 
@@ -27,6 +28,9 @@ pub type Design {
 
   // For each copy that the lasso leaves out, how far rounding may have moved it from its original.
   pub readonly drifts: List<F64?>,
+
+  // What a missing value counts as in each column. It's empty if they aren't filled in.
+  pub readonly means: List<F64> = [],
 }
   where is_required.size == columns.size
     and drifts.size == columns.size
@@ -68,17 +72,18 @@ pub spec fn Design.allows(self, coefficients: [F64]) -> Bool {
   }
 }
 
-// The table is a rectangle of finite numbers, with a finite outcome for each row, and it has each
+// The table is a rectangle of usable values, with a finite outcome for each row, and it has each
 // required column. Yes-or-no outcomes are ones and zeros, with some of each.
 pub spec fn is_good_table(
   rows: [List<F64>],
   outcomes: [F64],
   required: [Int],
   is_yes_or_no: Bool,
+  fills_missing: Bool,
 ) -> Bool {
   rows.size > 0
     and outcomes.size == rows.size
-    and every row in rows { row.size == rows[0].size and are_finite(row) }
+    and every row in rows { row.size == rows[0].size and are_usable(row, fills_missing) }
     and are_finite(outcomes)
     and every column in required { 0 <= column < rows[0].size }
     and if is_yes_or_no { are_yes_and_no(outcomes) }
@@ -94,15 +99,27 @@ pub spec fn are_finite(numbers: [F64]) -> Bool {
   every number in numbers { number.is_finite() }
 }
 
+// Each value is finite, or is missing and will be filled in.
+pub spec fn are_usable(row: [F64], fills_missing: Bool) -> Bool {
+  every value in row { value.is_finite() or (fills_missing and value.is_nan()) }
+}
+
 pub fn Design.new(
   rows: [List<F64>],
   outcomes: [F64],
   required: [Int],
   is_lasso: Bool = false,
   is_yes_or_no: Bool = false,
+  fills_missing: Bool = false,
 ) -> Design {
-  claim if succeeds { is_good_table(rows, outcomes, required, is_yes_or_no) }
-  claim if is_good_table(rows, outcomes, required, is_yes_or_no) { succeeds or fails :out_of_range }
+  claim if succeeds {
+    is_good_table(rows, outcomes, required, is_yes_or_no, fills_missing)
+  }
+
+  claim if is_good_table(rows, outcomes, required, is_yes_or_no, fills_missing) {
+    succeeds or fails :out_of_range
+  }
+
   claim if succeeds {
     result.columns.size == rows[0].size and result.is_yes_or_no == is_yes_or_no
   }
@@ -115,9 +132,18 @@ pub fn Design.new(
     every drift in result.drifts { drift is none }
   }
 
-  check_table(rows, outcomes, required, is_yes_or_no)
+  check_table(rows, outcomes, required, is_yes_or_no, fills_missing)
   width = rows[0].size
-  columns = List.filled_by(width, column => standardize(rows.map(row => row[column])))
+  means = if fills_missing {
+    List.filled_by(width, column => mean_of_known(rows.map(row => row[column])))
+  } else {
+    List<F64>()
+  }
+
+  columns = List.filled_by(width, column => {
+    standardize(rows.map(row => filled(row[column], column, means)))
+  })
+
   is_required = List.filled_by(width, column => required.has(column))
   drifts = if is_lasso {
     find_copies(columns, is_required, rows.size)
@@ -125,7 +151,7 @@ pub fn Design.new(
     List<F64?>.filled(width, none)
   }
 
-  Design { columns, is_required, outcomes: standardize(outcomes), is_yes_or_no, drifts }
+  Design { columns, is_required, outcomes: standardize(outcomes), is_yes_or_no, drifts, means }
 }
 
 // The least-squares problem in just the `chosen` columns, where each row counts by its weight. At
@@ -171,30 +197,41 @@ pub spec fn Design.has_columns(self, columns: [Int]) -> Bool {
   every column in columns { 0 <= column < @columns.size }
 }
 
-pub fn check_table(rows: [List<F64>], outcomes: [F64], required: [Int], is_yes_or_no: Bool) {
-  claim succeeds == is_good_table(rows, outcomes, required, is_yes_or_no)
+pub fn check_table(
+  rows: [List<F64>],
+  outcomes: [F64],
+  required: [Int],
+  is_yes_or_no: Bool,
+  fills_missing: Bool,
+) {
+  claim succeeds == is_good_table(rows, outcomes, required, is_yes_or_no, fills_missing)
 
-  width = checked_width(rows)
+  width = checked_width(rows, fills_missing)
   check_outcomes(outcomes, rows.size, is_yes_or_no)
   for column in required {
     if not (0 <= column < width) { fail Problem.no_such_column(column) }
   }
 }
 
-fn checked_width(rows: [List<F64>]) -> Size {
+fn checked_width(rows: [List<F64>], fills_missing: Bool) -> Size {
   claim succeeds
-    == (rows.size > 0 and every row in rows { row.size == rows[0].size and are_finite(row) })
+    == (rows.size > 0
+      and every row in rows { row.size == rows[0].size and are_usable(row, fills_missing) })
   claim if succeeds { result == rows[0].size }
 
   first = rows.first() else fail Problem.no_rows
   for row, values in rows {
     if values.size != first.size { fail Problem.ragged_row(row) }
-    if values.find_where(value => not value.is_finite()) is some(column) {
+    if values.find_where(value => not is_usable(value, fills_missing)) is some(column) {
       fail Problem.value_not_finite(Cell { row, column })
     }
   }
 
   first.size
+}
+
+fn is_usable(value: F64, fills_missing: Bool) -> Bool {
+  value.is_finite() or (fills_missing and value.is_nan())
 }
 
 fn check_outcomes(outcomes: [F64], row_count: Size, is_yes_or_no: Bool) {

@@ -2,6 +2,7 @@
 
 import ./design { Design, are_finite }
 import ./logistic { probability }
+import ./missing { filled }
 import ./problem { Cell, Mismatch, Problem, in_range }
 import ./screening { Screening, Solution }
 import ./vectors { nonzero_positions }
@@ -9,9 +10,10 @@ import ./vectors { nonzero_positions }
 pub data Fit {
   penalty: F64,
   intercept: F64,
-  coefficients: List<F64>,     // One for each column. It's exactly 0 if the column is left out.
+  coefficients: List<F64>,  // One for each column. It's exactly 0 if the column is left out.
   screening: List<Screening>,  // One for each column.
-  yes_or_no: Bool = false,     // If so, the intercept and the coefficients add up to log-odds.
+  yes_or_no: Bool = false,  // If so, the intercept and the coefficients add up to log-odds.
+  means: List<F64> = [],  // With `fill_missing`, what a missing value counts as in each column.
 }
 
 internal fn Fit.of(design: Design, solution: Solution, penalty: F64) -> Fit {
@@ -47,6 +49,7 @@ internal fn Fit.of(design: Design, solution: Solution, penalty: F64) -> Fit {
     coefficients,
     screening: solution.screening,
     yes_or_no: design.is_yes_or_no,
+    means: design.means,
   }
 }
 
@@ -96,7 +99,7 @@ pub fn Fit.predictors(self) -> List<Int> {
 
 // Predicts the outcome of a row that's as wide as the table, or for yes-or-no outcomes, the
 // probability of yes. Columns that the model leaves out aren't read, so they may hold anything,
-// even NaN.
+// even NaN. In the others, a NaN counts as the column's mean if the fit has `means`.
 pub fn Fit.predict(self, row: [F64]) -> F64 fails Problem {
   claim if succeeds { row.size == @coefficients.size and result.is_finite() }
   claim if succeeds and @yes_or_no { 0.0 <= result <= 1.0 }
@@ -109,8 +112,10 @@ pub fn Fit.predict(self, row: [F64]) -> F64 fails Problem {
   var prediction = @intercept
   for column, coefficient in @coefficients {
     if coefficient == 0.0 { continue }
-    if not row[column].is_finite() { fail Problem.value_not_finite(Cell { row: 0, column }) }
-    prediction += coefficient * row[column]
+
+    value = filled(row[column], column, @means)
+    if not value.is_finite() { fail Problem.value_not_finite(Cell { row: 0, column }) }
+    prediction += coefficient * value
   }
 
   if not prediction.is_finite() { fail Problem.out_of_range }

@@ -28,6 +28,9 @@ pub data Options {
 
   // Scores yes-or-no outcomes by the share of wrong calls, in place of the deviance.
   score_by_mistakes: Bool = false,
+
+  // A NaN in the table, or in a row to predict, counts as the mean of its column's known values.
+  fill_missing: Bool = false,
 }
 
 // There's at least one penalty, and each is a usable number that's below the one before it.

@@ -44,6 +44,7 @@ pub spec fn are_rechecked(
     options.required,
     options.lasso_share == 1.0,
     options.yes_or_no,
+    options.fill_missing,
   ) returns design
     and every fit in fits { is_rechecked(fit, design, options) }
     and every fit in fits { skips_copies(design, fit.coefficients, fit.screening) }
@@ -75,7 +76,8 @@ pub spec fn has_true_order(
 }
 
 pub spec fn is_good_input(rows: [List<F64>], outcomes: [F64], options: Options) -> Bool {
-  is_good_table(rows, outcomes, options.required, options.yes_or_no) and are_good_options(options)
+  is_good_table(rows, outcomes, options.required, options.yes_or_no, options.fill_missing)
+    and are_good_options(options)
 }
 
 pub fn trace_path(rows: [List<F64>], outcomes: [F64], options: Options) -> FitPath {
@@ -117,8 +119,14 @@ pub fn trace_fits(rows: [List<F64>], outcomes: [F64], options: Options) -> Trace
   claim if succeeds { are_rechecked(result.fits, rows, outcomes, options) }
 
   options.validate()
-  design =
-    Design.new(rows, outcomes, options.required, options.lasso_share == 1.0, options.yes_or_no)
+  design = Design.new(
+    rows,
+    outcomes,
+    options.required,
+    options.lasso_share == 1.0,
+    options.yes_or_no,
+    options.fill_missing,
+  )
 
   start = required_only(design, options)
   penalties = options.penalties else automatic_penalties(design, start.penalty.lasso, options)

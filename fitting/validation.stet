@@ -114,7 +114,7 @@ pub fn check_yes_or_no_input(rows: [List<F64>], outcomes: [F64], folds: [Int], o
       and leave_yes_and_no(folds, outcomes))
 
   options.validate()
-  check_table(rows, outcomes, options.required, options.yes_or_no)
+  check_table(rows, outcomes, options.required, options.yes_or_no, options.fill_missing)
   for label in fold_labels(folds, rows.size) {
     if not (has_outside(folds, outcomes, label, 1.0) and has_outside(folds, outcomes, label, 0.0)) {
       fail Problem.one_sided_fold(label)
