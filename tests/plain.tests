@@ -19,6 +19,14 @@ fn mean_product(a: [F64], b: [F64]) -> F64 {
   total / F64(a.size)
 }
 
+// Fills a row's gaps with the means of the values that are known in `rows`.
+fn filled(row: [F64], rows: [List<F64>]) -> List<F64> {
+  List.filled_by(row.size, column => {
+    if not row[column].is_nan() { return row[column] }
+    mean(rows.map(other => other[column]).filter(value => not value.is_nan()))
+  })
+}
+
 // Minimizes over one coefficient at a time, until none moves.
 fn plain_fit(sample: Sample, options: Options, penalty: F64) -> Model {
   columns = List.filled_by(sample.rows[0].size, column => sample.rows.map(row => row[column]))
@@ -54,8 +62,9 @@ fn squared_misses(sample: Sample, folds: [Int], options: Options, penalty: F64) 
   var squares = List.filled(folds.size, 0.0)
   for label in Set.of(folds) {
     others = List.filled_by(folds.size, at => at).filter(at => folds[at] != label)
+    seen = others.map(at => sample.rows[at])
     training = Sample {
-      rows: others.map(at => sample.rows[at]),
+      rows: seen.map(row => filled(row, seen)),
       outcomes: others.map(at => sample.outcomes[at]),
     }
 
@@ -64,7 +73,7 @@ fn squared_misses(sample: Sample, folds: [Int], options: Options, penalty: F64) 
       if folds[at] != label { continue }
 
       var miss = sample.outcomes[at] - model.intercept
-      for column, value in row { miss -= model.coefficients[column] * value }
+      for column, value in filled(row, seen) { miss -= model.coefficients[column] * value }
       squares[at] = miss * miss
     }
   }
@@ -89,16 +98,25 @@ test "errors match a plain version, on shuffled folds of unequal size" (
   seed: u64,
   is_lasso: Bool,
   has_required: Bool,
+  has_gaps: Bool,
 ) {
   var rng = random.new(seed)
   folds = uneven_folds(edit rng)
-  sample = samples.correlated(rng.next(), folds.size, rng.between(7, 14), 0.4)
+  var sample = samples.correlated(rng.next(), folds.size, rng.between(7, 14), 0.4)
+  if has_gaps {
+    // Each column keeps enough known values to vary in every fold, as `plain_fit` needs.
+    for column in 0..sample.rows[0].size {
+      for _ in 0..3 { sample.rows[rng.below(folds.size)][column] = F64.nan() }
+    }
+  }
+
   options = Options {
     lasso_share: if is_lasso { 1.0 } else { 0.4 },
     required: if has_required { [rng.below(7)] } else { [] },
     steps: 4,
     last_ratio: 0.1,
     tolerance: 1e-12,
+    fill_missing: has_gaps,
   }
 
   selection = cross_validate(sample.rows, sample.outcomes, folds, options)

@@ -97,3 +97,10 @@ pub fn relapses() -> Sample {
 pub fn staircase() -> Sample {
   Sample { rows: [[1.0], [2.0], [3.0], [4.0]], outcomes: [0.0, 0.0, 1.0, 1.0] }
 }
+
+// The same table, with about one value in `one_in` missing.
+pub fn Sample.with_gaps(self, seed: u64, one_in: Int) -> Sample {
+  var rng = random.new(seed)
+  rows = @rows.map(row => row.map(value => if rng.below(one_in) == 0 { F64.nan() } else { value }))
+  Sample { rows, outcomes: @outcomes }
+}
