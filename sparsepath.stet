@@ -43,6 +43,7 @@ pub fn trace_path(rows: [List<F64>], outcomes: [F64], options: Options = Options
 
   claim if succeeds { path.is_sound(result, options.required, rows[0].size) }
   claim if succeeds { path.has_right_penalties(result.fits, options) }
+  claim if succeeds { path.has_right_means(result.fits, rows, options) }
   claim if succeeds { path.has_true_order(result, rows, outcomes, options) }
   claim if succeeds { path.are_rechecked(result.fits, rows, outcomes, options) }
   claim before screening.solve(_, _, _, tolerance, max_sweeps) {
@@ -76,6 +77,7 @@ pub fn cross_validate(
 
   claim if succeeds { path.is_sound(result.path, options.required, rows[0].size) }
   claim if succeeds { path.has_right_penalties(result.path.fits, options) }
+  claim if succeeds { path.has_right_means(result.path.fits, rows, options) }
   claim if succeeds { path.has_true_order(result.path, rows, outcomes, options) }
   claim if succeeds {
     path.are_rechecked(result.path.fits, rows, outcomes, options)

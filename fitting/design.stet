@@ -2,7 +2,7 @@
 
 import math
 import ./copies { find_copies, is_redundant }
-import ./missing { filled, mean_of_known }
+import ./missing { are_means_of, column_means, filled }
 import ./problem { Cell, Mismatch, Problem, in_range }
 import ./vectors { Centered, centered, subtract_multiple }
 
@@ -132,18 +132,20 @@ pub fn Design.new(
     every drift in result.drifts { drift is none }
   }
 
-  check_table(rows, outcomes, required, is_yes_or_no, fills_missing)
-  width = rows[0].size
-  means = if fills_missing {
-    List.filled_by(width, column => mean_of_known(rows.map(row => row[column])))
-  } else {
-    List<F64>()
+  claim if succeeds {
+    if fills_missing { are_means_of(result.means, rows) } else { result.means.is_empty() }
   }
 
-  columns = List.filled_by(width, column => {
-    standardize(rows.map(row => filled(row[column], column, means)))
-  })
+  claim if succeeds {
+    every column, standardized in result.columns {
+      is_column_of(standardized, rows, column, result.means)
+    }
+  }
 
+  check_table(rows, outcomes, required, is_yes_or_no, fills_missing)
+  width = rows[0].size
+  means = if fills_missing { column_means(rows, width) } else { List<F64>() }
+  columns = standardized_columns(rows, width, means)
   is_required = List.filled_by(width, column => required.has(column))
   drifts = if is_lasso {
     find_copies(columns, is_required, rows.size)
@@ -251,6 +253,48 @@ fn check_outcomes(outcomes: [F64], row_count: Size, is_yes_or_no: Bool) {
   if outcomes.find_where(outcome => not outcome.is_finite()) is some(row) {
     fail Problem.outcome_not_finite(row)
   }
+}
+
+// The column was standardized from its known values as they are, with its mean for the others.
+spec fn is_column_of(
+  standardized: Standardized,
+  rows: [List<F64>],
+  column: Int,
+  means: [F64],
+) -> Bool {
+  opaque
+
+  any values: List<F64> {
+    values.size == rows.size
+      and every at, row in rows {
+        0 <= column < row.size
+          and if row[column].is_nan() and 0 <= column < means.size {
+            identical(values[at], means[column])
+          } else {
+            identical(values[at], row[column])
+          }
+      }
+      and standardize(values) returns expected
+      and identical(standardized, expected)
+  }
+}
+
+fn standardized_columns(rows: [List<F64>], width: Size, means: [F64]) -> List<Standardized> {
+  proved require every row in rows { row.size == width }
+
+  claim succeeds or fails :out_of_range
+  claim if succeeds {
+    result.size == width and every column, standardized in result {
+      standardized.values.size == rows.size and is_column_of(standardized, rows, column, means)
+    }
+  }
+
+  var columns = List<Standardized>()
+  for column in 0..width {
+    columns.push(standardize(rows.map(row => filled(row[column], column, means))))
+  }
+
+  columns
 }
 
 fn standardize(numbers: [F64]) -> Standardized {

@@ -1,6 +1,6 @@
 // One fitted model, in the caller's own units.
 
-import ./design { Design, are_finite }
+import ./design { Design, are_finite, are_usable }
 import ./logistic { probability }
 import ./missing { filled }
 import ./problem { Cell, Mismatch, Problem, in_range }
@@ -31,6 +31,7 @@ internal fn Fit.of(design: Design, solution: Solution, penalty: F64) -> Fit {
         intercept_at_zero(design, solution.intercept, result.coefficients),
       )
       and result.yes_or_no == design.is_yes_or_no
+      and identical(result.means, design.means)
   }
 
   var coefficients = List.filled(solution.coefficients.size, 0.0)
@@ -97,13 +98,19 @@ pub fn Fit.predictors(self) -> List<Int> {
   nonzero_positions(@coefficients)
 }
 
+// The row is as wide as the table, and each value is finite, or is missing and has a mean.
+pub spec fn Fit.accepts(self, row: [F64]) -> Bool {
+  has_means = @means.size == @coefficients.size and are_finite(@means)
+  row.size == @coefficients.size and are_usable(row, has_means)
+}
+
 // Predicts the outcome of a row that's as wide as the table, or for yes-or-no outcomes, the
 // probability of yes. Columns that the model leaves out aren't read, so they may hold anything,
 // even NaN. In the others, a NaN counts as the column's mean if the fit has `means`.
 pub fn Fit.predict(self, row: [F64]) -> F64 fails Problem {
   claim if succeeds { row.size == @coefficients.size and result.is_finite() }
   claim if succeeds and @yes_or_no { 0.0 <= result <= 1.0 }
-  claim if row.size == @coefficients.size and are_finite(row) { succeeds or fails :out_of_range }
+  claim if @accepts(row) { succeeds or fails :out_of_range }
 
   if row.size != @coefficients.size {
     fail Problem.row_width(Mismatch { expected: @coefficients.size, found: row.size })

@@ -3,6 +3,7 @@
 import ./design { Design, is_good_table }
 import ./entries { Entry, are_solutions_of, entry_order, is_entry_order, is_ranked }
 import ./fit { Fit, intercept_at_zero, is_converted, is_screened_safely }
+import ./missing { are_means_of }
 import ./options { Options, are_falling, are_good_options }
 import ./penalty { Penalty }
 import ./problem { positive_in_range }
@@ -27,6 +28,13 @@ pub spec fn has_right_penalties(fits: [Fit], options: Options) -> Bool {
     } else {
       penalties.size <= options.steps
     }
+}
+
+// With `fill_missing`, each fit remembers the means of this table's columns, and otherwise none.
+pub spec fn has_right_means(fits: [Fit], rows: [List<F64>], options: Options) -> Bool {
+  every fit in fits {
+    if options.fill_missing { are_means_of(fit.means, rows) } else { fit.means.is_empty() }
+  }
 }
 
 // Each fit passed the recheck on this table, with the copies that were found in it left out.
@@ -88,6 +96,7 @@ pub fn trace_path(rows: [List<F64>], outcomes: [F64], options: Options) -> FitPa
 
   claim if succeeds { is_sound(result, options.required, rows[0].size) }
   claim if succeeds { has_right_penalties(result.fits, options) }
+  claim if succeeds { has_right_means(result.fits, rows, options) }
   claim if succeeds { are_rechecked(result.fits, rows, outcomes, options) }
   claim if succeeds { has_true_order(result, rows, outcomes, options) }
 
@@ -116,6 +125,7 @@ pub fn trace_fits(rows: [List<F64>], outcomes: [F64], options: Options) -> Trace
   }
 
   claim if succeeds { has_right_penalties(result.fits, options) }
+  claim if succeeds { has_right_means(result.fits, rows, options) }
   claim if succeeds { are_rechecked(result.fits, rows, outcomes, options) }
 
   options.validate()
@@ -135,6 +145,7 @@ pub fn trace_fits(rows: [List<F64>], outcomes: [F64], options: Options) -> Trace
     invariant identical(fits.map(fit => fit.penalty), penalties[..step])
     invariant every fit in fits { is_rechecked(fit, design, options) }
     invariant every fit in fits { skips_copies(design, fit.coefficients, fit.screening) }
+    invariant every fit in fits { identical(fit.means, design.means) }
     invariant solutions.size == step + 1 and fits.size == step
 
     scaled = standardized_penalty(design, penalty, options.lasso_share)

@@ -1,7 +1,7 @@
 // Scores each penalty on rows that its models weren't fitted on.
 
 import math
-import ./design { are_finite, check_table }
+import ./design { check_table }
 import ./fit { Fit }
 import ./options { Options, are_falling }
 import ./path { is_good_input, trace_fits }
@@ -262,9 +262,7 @@ fn split(rows: [List<F64>], outcomes: [F64], folds: [Int], label: Int) -> (Subse
 }
 
 fn mean_error(fit: Fit, subset: Subset, by_mistakes: Bool) -> F64 {
-  claim if every row in subset.rows { row.size == fit.coefficients.size and are_finite(row) } {
-    succeeds or fails :out_of_range
-  }
+  claim if every row in subset.rows { fit.accepts(row) } { succeeds or fails :out_of_range }
 
   if not fit.yes_or_no { return mean_squared_error(fit, subset) }
 
@@ -287,9 +285,7 @@ fn mistake(probability: F64, is_yes: Bool) -> F64 {
 }
 
 fn mean_squared_error(fit: Fit, subset: Subset) -> F64 {
-  claim if every row in subset.rows { row.size == fit.coefficients.size and are_finite(row) } {
-    succeeds or fails :out_of_range
-  }
+  claim if every row in subset.rows { fit.accepts(row) } { succeeds or fails :out_of_range }
 
   var misses = List<F64>()
   for at, row in subset.rows { misses.push(subset.outcomes[at] - fit.predict(row)) }
