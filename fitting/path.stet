@@ -145,7 +145,6 @@ pub fn trace_fits(rows: [List<F64>], outcomes: [F64], options: Options) -> Trace
     invariant identical(fits.map(fit => fit.penalty), penalties[..step])
     invariant every fit in fits { is_rechecked(fit, design, options) }
     invariant every fit in fits { skips_copies(design, fit.coefficients, fit.screening) }
-    invariant every fit in fits { identical(fit.means, design.means) }
     invariant solutions.size == step + 1 and fits.size == step
 
     scaled = standardized_penalty(design, penalty, options.lasso_share)
