@@ -10,6 +10,7 @@ fn time(
   lasso_share: F64,
   steps: Int = 100,
   yes_or_no: Bool = false,
+  has_gaps: Bool = false,
 ) {
   var rng = random.new(1), rows = List<List<F64>>(), outcomes = List<F64>()
   for _ in 0..height {
@@ -26,7 +27,12 @@ fn time(
     rows.push(row)
   }
 
-  shape = "{height} x {width}{if yes_or_no { " yes or no" } else { "" }}"
+  if has_gaps {
+    rows = rows.map(row => row.map(value => if rng.below(100) == 0 { F64.nan() } else { value }))
+  }
+
+  kind = if yes_or_no { " yes or no" } else { "" }
+  shape = "{height} x {width}{kind}{if has_gaps { " with gaps" } else { "" }}"
   label = "{shape}, correlation {correlation}, lasso share {lasso_share}, {steps} steps"
   folds = List.filled_by(height, row => row % 10)
   start = Clock.monotonic()
@@ -34,6 +40,7 @@ fn time(
     lasso_share,
     steps,
     yes_or_no,
+    fill_missing: has_gaps,
   }) catch problem {
     Console.print("{label}: {problem}")
     return
@@ -51,7 +58,9 @@ fn main() {
       }
     }
 
+    time(100, 500, 0.0, 1.0, 100, yes_or_no, has_gaps: true)
     time(200, 10_000, 0.5, 1.0, 100, yes_or_no)
+    time(200, 10_000, 0.5, 1.0, 100, yes_or_no, has_gaps: true)
     time(5000, 500, 0.5, 1.0, 100, yes_or_no)
   }
 }
