@@ -120,8 +120,13 @@ pub fn Fit.predict(self, row: [F64]) -> F64 fails Problem {
   for column, coefficient in @coefficients {
     if coefficient == 0.0 { continue }
 
-    value = filled(row[column], column, @means)
-    if not value.is_finite() { fail Problem.value_not_finite(Cell { row: 0, column }) }
+    // Finite values bypass `filled`, which would make this loop three times slower.
+    var value = row[column]
+    if not value.is_finite() {
+      value = filled(value, column, @means)
+      if not value.is_finite() { fail Problem.value_not_finite(Cell { row: 0, column }) }
+    }
+
     prediction += coefficient * value
   }
 
