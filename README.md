@@ -43,6 +43,24 @@ fn main() {
 }
 ```
 
+If the table has gaps, pass a NaN for each, and have them filled in:
+```stet
+import stats/sparsepath { Options, trace_path }
+
+fn main() {
+  gap = F64.nan()
+  rows: List<List<F64>> = [
+    [1.0, 4.0, 0.0], [gap, 1.0, 1.0], [3.0, 5.0, 1.0],
+    [4.0, gap, 0.0], [5.0, 2.0, gap], [6.0, 4.0, 0.0],
+  ]
+  outcomes = [2.1, 5.2, 7.1, 7.8, 10.9, 12.1]
+
+  fit = trace_path(rows, outcomes, Options { penalties: [0.1], fill_missing: true }).fits[0]
+  Console.print(fit.means[0].to_fixed(1))  // 3.8
+  Console.print(fit.predict([gap, 3.0, 1.0]).to_fixed(2))  // 7.41, as for [3.8, 3.0, 1.0]
+}
+```
+
 ## Calls and results
 `cross_validate(rows, outcomes, folds, options)` returns a `Selection`, and `trace_path(rows, outcomes, options)` returns just its `path`. The options can be left out. Both fail with a `Problem`, which prints as a message. Rows, columns and steps count from 0.
 
@@ -52,7 +70,7 @@ fn main() {
 | `recommended`, `best` | The recommended step, and the step with the lowest error. |
 | `scores[step]` | The `penalty`, its mean `error` on held-out rows, which for numeric outcomes is the squared error, the `standard_error`, and the `fold_errors`. |
 | `path.entries` | Each predictor's `column` and first `step`, in the order that they enter. |
-| `path.fits[step]` | A `Fit` to all the rows, in your units: `penalty`, `intercept`, `coefficients`, `predictors()` and `predict(row)`. Its `screening` says whether each column was `:kept`, `:skipped`, or screened out and then `:recalled`. |
+| `path.fits[step]` | A `Fit` to all the rows, in your units: `penalty`, `intercept`, `coefficients`, `predictors()` and `predict(row)`. Its `screening` says whether each column was `:kept`, `:skipped`, or screened out and then `:recalled`. Its `means` has each column's mean with `fill_missing`, and is otherwise empty. |
 
 | Option | Default | What it does |
 |-|-|-|
@@ -64,6 +82,7 @@ fn main() {
 | `max_sweeps` | 100,000 | The passes that one fit may take before the call fails. |
 | `yes_or_no` | false | The outcomes are 1 for yes and 0 for no, and the fits are logistic. It's never guessed. |
 | `score_by_mistakes` | false | Scores yes-or-no outcomes by wrong calls instead of deviance. It's a bad option for numeric ones. |
+| `fill_missing` | false | A NaN in the table, or in a row to predict, counts as its column's mean instead of being refused. |
 
 ## The method
 With n rows, `a` for `lasso_share`, and `z[j]` for coefficient j times its column's standard deviation, each fit to numeric outcomes minimizes
@@ -96,6 +115,13 @@ Copies have to match to within floating-point rounding. With both scaled to a me
 So on a small table they agree to about 14 digits, and a conversion that was rounded to a few decimals is an ordinary column. The limit of 0.001 keeps a column that varies only in its last digits from passing for a copy of others.
 
 A left-out copy is rechecked on its own values, like any column. It has to be within `tolerance`, or if that's smaller, within twice the roundings that lie between it and the column that stays. With the default `tolerance`, that only matters for values some 100,000 times their standard deviation, or for a million rows.
+
+### Missing values
+With `fill_missing`, a NaN in the table is a missing value, and counts as the mean of the known values in its column. From there on it's like any other value, also for standard deviations and for copies. So the same reading in two units is still a copy if both columns have the same gaps, and usually isn't if they don't. A column with no known value counts as all zeros, so its coefficient is zero even if it's required.
+
+Each fit keeps the means in `means`, and `predict` uses them for a row's missing values. In cross-validation, each fold takes its means from the rows that it's fitted to, and fills its held-out rows with those. So the scores can differ from those of a table that you filled beforehand, where the held-out rows had a say in the means.
+
+Infinities and missing outcomes are refused, as they are without the option. A table with no gaps gets the same fits and scores either way, apart from `means`.
 
 ### Yes-or-no outcomes
 A row's log-odds `t` is the intercept plus each coefficient times its value, and each fit minimizes
@@ -130,14 +156,16 @@ All of this covers both kinds of outcome.
 Proved for every call:
 - Nothing in the package panics, short of running out of memory, and `trace_path` and `cross_validate` always end.
 - A bad table, bad outcomes, bad folds or a bad option is refused. Good input is never called bad: it can only fail with `:not_converged` or `:out_of_range`, or with yes-or-no outcomes, for separation. Bad yes-or-no input is never reported as separated.
+- With `fill_missing`, a missing value doesn't make a table bad, and `predict` doesn't refuse one. A row of the right width with no infinity can only fail with `:out_of_range`.
 - Every fit, in the folds and for the entry order too, is searched for with your `tolerance` and `max_sweeps`.
 
 Proved for every call that returns a result:
 - A required predictor is never screened out.
 - A column that stays screened out has a coefficient of exactly zero, and converting a fit to your units neither adds a predictor nor loses one. `predictors()` lists exactly the columns that aren't zero.
 - The penalties fall from step to step. If you gave any, they're exactly yours, and otherwise there are at most `steps`.
+- The table that's fitted has each known value unchanged, and its column's mean for each missing one. With `fill_missing`, each fit's `means` are those means, and a column with no known value has a mean of 0. Without it they're empty.
 - There's one score for each fit, with that fit's penalty.
-- No row is scored by a model that was fitted or scaled on it. Each fold's error is measured on exactly that fold's rows, by a path that was traced from exactly the other rows, with your options. The folds all use the returned path's penalties, and automatic ones are chosen from the whole table.
+- No row is scored by a model that was fitted or scaled on it, or that took its means from it. Each fold's error is measured on exactly that fold's rows, by a path that was traced from exactly the other rows, with your options. The folds all use the returned path's penalties, and automatic ones are chosen from the whole table.
 - Of the scores returned, `best` is the first with the lowest error, and `recommended` has the strongest penalty within one standard error of it. `model()` is the fit with that penalty. Every error and standard error is finite.
 - The entry order lists each predictor that enters exactly once, at its first step, in order of steps.
 - Within a step, required predictors come first, by column. Another is only listed before a second if a rechecked fit has it while the second has yet to enter, at that penalty or one that ties with it.
@@ -145,11 +173,13 @@ Proved for every call that returns a result:
 
 Checked on every call: a fit is accepted only when every column, even one that's screened out or left out as a copy, meets its optimality condition on freshly computed residuals. So must a logistic fit's intercept. It's proved that each fit you get has coefficients that passed that check, on your table, at that fit's penalty and with your options, and that were then only rescaled to your units. The same goes for a logistic fit's intercept, and each fit has your `yes_or_no`.
 
-Also checked on every call: `predict` never returns a probability that's below 0, above 1 or NaN. That all finite log-odds pass this check is only tested.
+Also checked on every call: `predict` never returns a probability that's below 0, above 1 or NaN. Nor is any other prediction, or any of the `means`, ever NaN or infinite. That all finite log-odds, and the mean of any finite values, pass these checks is only tested.
 
 The proofs stop at the arithmetic, which the claims share with the code, and they assume that Stet's library does what it says. These are only tested:
 - That the standardizing, the condition and the intercept are right, so that fits minimize the objective above, with exact zeros for the columns that the penalty leaves out. The tests recompute the condition independently, in the caller's units.
 - The arithmetic of predictions, errors, deviances, mistakes and standard errors. The tests compare it with a plain version, on drawn tables with shuffled folds of unequal size.
+- The arithmetic of the means, that `predict` puts in the right one, and that gaps put no NaN in a coefficient or a fold's error. The tests compare paths and predictions exactly with those of a table that's filled by hand, and scores with a plain version.
+- That a table with no gaps gets exactly the same fits and scores with `fill_missing` as without it.
 - That separation is found when it's there and only then, and which fold is named. The tests compare it with trying every direction on small tables.
 - That rounding breaks no tie between counts of mistakes. The tests compare the best and recommended steps with whole-number arithmetic.
 - The values of the automatic penalties, and when there's just one.
