@@ -15,3 +15,26 @@ The first two have since been fixed, and the owner chose to leave the others.
 3. **Nearly dependent required columns.** Take start and end times spread over a year, and an outcome that depends on the duration. Durations up to 1 s were found. Up to 0.1 s the call failed with `:not_converged`. Up to 0.01 s it succeeded and missed the effect, which is within `tolerance`. Of 1,200 deliberately hard calls, about one in eight didn't converge, before the fixes and after, and nearly all had such columns. Which ones fail depends on rounding.
 4. **The first step's score isn't quite that of the model returned.** On pure noise, that changed the recommendation in 1 of 100 tables. The extreme is a 2 × 2 × 2 design with only a three-way interaction, leaving one out. Its path is the mean alone at a penalty of 0, and reports an error of 4.0, where the mean's is 1.31.
 5. **Tens of thousands of nearly identical columns are still slow,** because a jump drops one predictor at a time. One path on 15 × 20,000 noiseless spectra takes 17 s, and over a minute with `steps: 3`. Both used to fail with `:not_converged`. The spec speaks of hundreds of columns, so this was left.
+
+## 2027-01-07: independent review
+Tried, through a built caller: 6,500 drawn cross-validations with both kinds of outcome, up to 95% gaps and extreme options, on dummies, genotypes, spectra, powers and outliers, with the optimality conditions recomputed separately. Compared 1,500 more with folds that were filled and scored by hand, and with the entry order of a much finer path. Also tried outcomes built from a known answer, small tables full of ties, times with one option changed, and the limits that README.md names. No call panicked, and no bug was found in missing values, scores or the order within a step.
+
+### Bugs
+Both name a predictor that has no effect. Predictions are hardly changed.
+1. **A column that the lasso leaves out can get a coefficient like 1e-14, and is then reported as a predictor.**
+   - Input: the rows [1, 0, 0], [0, 0, 0], [1, 1, 1], [0, 0, 1], [1, 1, 0] and [0, 1, 1], the outcomes 4, -1, 1, -1, 1, -2, the folds 0, 1, 2, 0, 1, 2, and the default options.
+   - Right answer: column 2 is exactly zero at every step, so the entries and the recommended predictors are 0 and 1. The columns are independent, so each penalty has just one minimum. In exact fractions, its coefficients at a penalty of 0.1 are 3.7, -1.7 and 0. SPEC.md and rule 1 in NOTES.md promise exact zeros.
+   - What it did: column 2 enters at step 14, and is in 85 fits, never above 3e-14 in size. The recommended `predictors()` are [0, 1, 2], with -8.5e-15 for column 2. With `penalties: [0.1]` it gets -3.5e-13. A `tolerance` of 1e-13 doesn't help.
+   - It happens with yes-or-no outcomes too. Of 600 tables of 40 × 200 zeros and ones, with 5% ones and whole-number or yes-or-no outcomes, 18 listed an entry whose coefficient never passed 1e-11.
+2. **If correlated required columns explain the outcomes exactly, an unrelated column can enter and be recommended.**
+   - Input: the rows [1000, 1004, 2], [8000, 8005, 1], [8000, 8009, 7], [1000, 1008, 6], [6000, 6009, 8] and [7000, 7006, 2], the outcomes 2004, 16005, 16009, 2008, 12009, 14006, the folds 0, 1, 2, 0, 1, 2, and `required: [0, 1]`.
+   - Right answer: each outcome is column 0 plus column 1, so column 2 would never enter. By NOTES.md the path is then a single fit with a penalty of 0, whose predictors are 0 and 1.
+   - What it did: the path has 100 steps, column 2 enters at step 15, and the recommended step 18 gives it 2.2e-6.
+   - Of 3,000 tables like this one, 202 got 100 steps, and 35 recommended column 2.
+
+### Put to the owner
+None of these gives a warning. README.md names the first three, and the slow yes-or-no table.
+1. **Copies with different gaps share an effect.** On 100 × 50 tables with a real predictor repeated in Fahrenheit and 2% of the values missing, the recommended lasso held both in 35 of 50. Should copies be judged on the rows where both are known?
+2. **A required mark that only yes rows have gets a meaningless coefficient.** With five marked rows in 100 it was 31 to 37, an odds ratio above 1e13, and 24 to 30 with a `tolerance` of 1e-6. Nothing in the fit tells it from a real effect. Should it be a failure?
+3. **One far outlier can erase a required column's effect on yes-or-no outcomes.** Take the values 1, 2, 3, 4, 5, 6, 7, x, with the outcomes 0, 0, 1, 0, 0, 1, 1, 1. The coefficient is 0.76 for x = 100 or 1e6, and 2e-9 for x = 1e10, where the minimum is still 0.76. That's within `tolerance`, but README.md's "miss by a few times that" doesn't prepare a user for it.
+4. **With thousands of rows, or about as many rows as columns, most of the time goes on steps far past the best.** Ten folds of independent columns took 126 s for 5,000 × 500 and 55 s for 2,000 × 500 with yes-or-no outcomes, and 43 s for 1,000 × 900 with numeric ones. With `last_ratio: 0.01` they took 11 s, 6 s and 0.9 s, for the same best error to three digits. The spec speaks of few rows, so this isn't counted as a bug.
