@@ -163,26 +163,28 @@ Proved for every call that returns a result:
 - A required predictor is never screened out.
 - A column that stays screened out has a coefficient of exactly zero, and converting a fit to your units neither adds a predictor nor loses one. `predictors()` lists exactly the columns that aren't zero.
 - The penalties fall from step to step. If you gave any, they're exactly yours, and otherwise there are at most `steps`.
-- The table that's fitted has each known value unchanged, and its column's mean for each missing one. With `fill_missing`, each fit's `means` are those means, and a column with no known value has a mean of 0. Without it they're empty.
+- Known values reach the fit unchanged. With `fill_missing`, each gap gets its column's mean, or 0 if the column has no known value, and the fit's `means` are those numbers. Without the option, `means` is empty.
 - There's one score for each fit, with that fit's penalty.
-- No row is scored by a model that was fitted or scaled on it, or that took its means from it. Each fold's error is measured on exactly that fold's rows, by a path that was traced from exactly the other rows, with your options. The folds all use the returned path's penalties, and automatic ones are chosen from the whole table.
-- Of the scores returned, `best` is the first with the lowest error, and `recommended` has the strongest penalty within one standard error of it. `model()` is the fit with that penalty. Every error and standard error is finite.
-- The entry order lists each predictor that enters exactly once, at its first step, in order of steps.
-- Within a step, required predictors come first, by column. Another is only listed before a second if a rechecked fit has it while the second has yet to enter, at that penalty or one that ties with it.
-- A copy that was found is `:skipped`, and exactly zero, in every fit. A column is only left out that way by the lasso, if it isn't required, and if it compares as a copy of a required or lower-numbered one.
+- No row is scored by a model that was fitted or scaled on it, or that took its means from it. Each of the `fold_errors` is measured on exactly that fold's rows, by a path that was traced from exactly the other rows, with your options. The folds all use the returned path's penalties, and automatic ones are chosen from the whole table.
+- Of the scores returned, `best` is the first with the lowest error, and `recommended` has the strongest penalty within one standard error of it. `model()` is the fit with that penalty. Each score's `error` and `standard_error` are finite.
+- The entry order lists each column that isn't zero in some returned fit. It lists it once, at its first such step, in order of steps.
+- Within a step, required predictors come first, by column. The order of the others is only partly proved: if A is listed before B, then there's a penalty at which A is in the model, and B is out at that penalty or one that ties with it.
+- A copy that was found is `:skipped`, and exactly zero, in every fit. Only the lasso leaves out copies, and never a required one. Each was matched with a required or lower-numbered column.
 
-Checked on every call: a fit is accepted only when every column, even one that's screened out or left out as a copy, meets its optimality condition on freshly computed residuals. So must a logistic fit's intercept. It's proved that each fit you get has coefficients that passed that check, on your table, at that fit's penalty and with your options, and that were then only rescaled to your units. The same goes for a logistic fit's intercept, and each fit has your `yes_or_no`.
-
-Also checked on every call: `predict` never returns a probability that's below 0, above 1 or NaN. Nor is any other prediction, or any of the `means`, ever NaN or infinite. That all finite log-odds, and the mean of any finite values, pass these checks is only tested.
+Checked on every call, with a proof that the check is never skipped:
+- A fit is accepted only when every column meets its optimality condition to within `tolerance`, on freshly computed residuals. That includes columns that were screened out, left-out copies (with room for their rounding) and a logistic fit's intercept. The check uses your table, your options and that fit's penalty, and afterward the fit is only converted to your units.
+- No prediction, and none of the `means`, is NaN or infinite. A fit has your `yes_or_no`, and if that's set, its predictions are between 0 and 1.
 
 The proofs stop at the arithmetic, which the claims share with the code, and they assume that Stet's library does what it says. These are only tested:
-- That the standardizing, the condition and the intercept are right, so that fits minimize the objective above, with exact zeros for the columns that the penalty leaves out. The tests recompute the condition independently, in the caller's units.
-- The arithmetic of predictions, errors, deviances, mistakes and standard errors. The tests compare it with a plain version, on drawn tables with shuffled folds of unequal size.
+- That fits minimize the objective above, with no penalty on required columns. That rests on the standardizing of columns and outcomes, the optimality condition and the intercept. The tests recompute the condition independently, in the caller's units.
+- That a column which passes the screen, but which the penalty leaves out, is exactly zero. The check above allows it a tiny coefficient, which makes it count as a predictor. REVIEWS.md has two cases where that happens.
+- The arithmetic of predictions, squared errors, deviances and mistakes, and how `fold_errors` are combined into the `error` and `standard_error` that the recommendation rests on. The tests compare it with a plain version, on drawn tables with shuffled folds of unequal size.
 - The arithmetic of the means, that `predict` puts in the right one, and that gaps put no NaN in a coefficient or a fold's error. The tests compare paths and predictions exactly with those of a table that's filled by hand, and scores with a plain version.
 - That a table with no gaps gets exactly the same fits and scores with `fill_missing` as without it.
 - That separation is found when it's there and only then, and which fold is named. The tests compare it with trying every direction on small tables.
 - That rounding breaks no tie between counts of mistakes. The tests compare the best and recommended steps with whole-number arithmetic.
 - The values of the automatic penalties, and when there's just one.
-- That the fits behind the order within a step lie between that step's penalty and the one before, and what counts as a tie. The tests compare the order with a path whose penalties are 0.1% apart.
+- That predictors which share a step are listed as they really enter. It isn't proved that they're compared at penalties between that step's and the one before, or that only close penalties tie. The tests compare the order with a path whose penalties are 0.1% apart.
 - That every copy is found, how two columns are compared, and the room that a copy's recheck has for rounding.
+- That all finite log-odds, and the mean of any finite values, pass the checks above.
 - That fits converge, in few sweeps even on wide tables, that the search counts its sweeps correctly, that `:out_of_range` comes only for extreme numbers, and which `Problem` a bad input gets.
