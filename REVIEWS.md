@@ -38,3 +38,26 @@ None of these gives a warning. README.md names the first three, and the slow yes
 2. **A required mark that only yes rows have gets a meaningless coefficient.** With five marked rows in 100 it was 31 to 37, an odds ratio above 1e13, and 24 to 30 with a `tolerance` of 1e-6. Nothing in the fit tells it from a real effect. Should it be a failure?
 3. **One far outlier can erase a required column's effect on yes-or-no outcomes.** Take the values 1, 2, 3, 4, 5, 6, 7, x, with the outcomes 0, 0, 1, 0, 0, 1, 1, 1. The coefficient is 0.76 for x = 100 or 1e6, and 2e-9 for x = 1e10, where the minimum is still 0.76. That's within `tolerance`, but README.md's "miss by a few times that" doesn't prepare a user for it.
 4. **With thousands of rows, or about as many rows as columns, most of the time goes on steps far past the best.** Ten folds of independent columns took 126 s for 5,000 × 500 and 55 s for 2,000 × 500 with yes-or-no outcomes, and 43 s for 1,000 × 900 with numeric ones. With `last_ratio: 0.01` they took 11 s, 6 s and 0.9 s, for the same best error to three digits. The spec speaks of few rows, so this isn't counted as a bug.
+
+## 2027-01-07: second independent review
+This one looked where the last didn't. Tried, through a built caller:
+- 3,000 cross-validations on 15 kinds of table, including ratings, counts, shares, totals, lags, interactions, replicated rows, narrow peaks and copies that lost digits.
+- 3,000 more, each run again with the rows shuffled and the folds relabeled, in other units, with the outcomes flipped, and with every row twice. Eight differed in a failure, the recommendation, or an error by over 2%. Four had narrow peaks, whose values span hundreds of powers of ten, three had required columns with near-copies, and one had a fold with more than one minimum.
+- 200,000 cross-validations of whole-number tables, mostly tiny and yes-or-no, with required columns and penalties down to 0. Every fit converged, unless it was refused or separated.
+- 6,000 yes-or-no paths with heavy-tailed required columns. Whenever the first of them separated the outcomes, that was reported.
+- Pure noise, leaving one out, and times for extreme options and for tables up to 100 × 20,000 and 200,000 × 8.
+- Adding the package to a new project as README.md says, and running its three examples there.
+
+No call panicked. Six drawn tables didn't converge, all with yes-or-no outcomes and a required narrow peak, much like README.md's limit on far outliers.
+
+### Bugs
+No new one was found. The last review's two are still open.
+
+### Put to the owner
+1. **Scoring by mistakes favors predictors that are only noise.** Take 40 × 200 tables of noise, with 20 yes and 20 no.
+   - Leaving one out, the recommended model had predictors in 100 of 100 tables. The model with none scores an error of 1, since the held-out row's kind is always the rarer one in the other rows. README.md doesn't warn of that.
+   - With ten balanced folds it was 78 of 100, and 50 with an extra first penalty that keeps every fold's fit empty. That's item 4 of the first review, which you left when it changed 1 recommendation in 100. By deviance the two counts are 27 and 25.
+2. **On very wide tables, the entry order can take minutes where the fits take seconds.** With yes-or-no outcomes, 100 × 20,000 independent columns and `lasso_share: 0.01`, the fits took 3 s and `trace_path` took 134 s, to rank 6,219 entries. With a share of 0.1 it was 0.8 s and 8 s, and for 100 × 5,000 at 0.01 it was 0.8 s and 19 s. README.md's worst figure for the default `steps` is nearly double. The spec speaks of hundreds of columns, so this isn't counted as a bug. Should a caller be able to skip the order, or rank only the first few?
+3. **One column of tiny values fails the whole call, even if it would never enter.** Add the column 0, 0, 1e-310, 0, 0, 0 to README.md's first table, and trace it with `penalties: [100.0]`. It fails with `:out_of_range`, which blames a result and names no column. With 1e-307 it gives the mean alone. Simulated spectra meet this in a peak's tail: 40 mixtures of two peaks of the form exp(-((w - 500) / 10)²), at 480 and 500, failed for w from 400 to 800 by twos, and succeeded up to 760. A test shows that it's deliberate, but NOTES.md's list of underflows doesn't have it. Should such a column count as constant?
+4. **The lasso can keep all the dummies of a factor, where one adds nothing.** Take the four rows [1, 0, 0, 0] to [0, 0, 0, 1] twice, with the outcomes 3, 2, -2, -3 twice, and `penalties: [0.1]`. The coefficients are 4.5185, 3.5185, -0.1351, -1.1351. But 4.6536, 3.6536, 0, -1 has the same predictions and the same cost, with three predictors. Both are minima. Among 46 columns of noise, the recommended model held all four in 50 of 50 tables. Does your wish for the simplest model, which led to the rule for copies, cover this?
+5. **A copy that was saved with 12 digits can share the effect.** On 100 × 50 tables with a real predictor repeated in inches, the recommended lasso held both in 10 of 50, as with 0.41 and 0.37. With 10 digits it was 1 of 50. With 15 digits, as a 32-bit float, or with 2, 4 or 6 decimals, it was none. README.md says that copies agree to about 14 digits. Should columns that `tolerance` can't tell apart count as copies too?
