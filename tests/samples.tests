@@ -1,5 +1,6 @@
-// Tables for the other tests.
+// Tables for the other tests, and a way to show their fits.
 import random
+import sparsepath { Fit }
 
 pub data Sample { rows: List<List<F64>>, outcomes: List<F64> }
 
@@ -103,4 +104,11 @@ pub fn Sample.with_gaps(self, seed: u64, one_in: Int) -> Sample {
   var rng = random.new(seed)
   rows = @rows.map(row => row.map(value => if rng.below(one_in) == 0 { F64.nan() } else { value }))
   Sample { rows, outcomes: @outcomes }
+}
+
+// The intercept and the coefficients. Only an exact zero is shown as 0.
+pub fn shown(fit: Fit) -> Text {
+  coefficients =
+    fit.coefficients.map(value => if value.bits() == 0 { "0" } else { value.to_fixed(4) })
+  "{fit.intercept.to_fixed(4)}; {coefficients.join(", ")}"
 }

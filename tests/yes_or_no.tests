@@ -1,16 +1,9 @@
 // Checks logistic paths against figures that were worked out elsewhere.
 import sparsepath { Entry, Fit, FitPath, Options, trace_path }
-import ./samples { Sample, relapses, staircase }
+import ./samples { Sample, relapses, shown, staircase }
 
 fn traced(sample: Sample, options: Options = Options {}) -> FitPath {
   trace_path(sample.rows, sample.outcomes, Options { ..options, yes_or_no: true })
-}
-
-// The intercept and the coefficients. Only an exact zero is shown as 0.
-fn shown(fit: Fit) -> Text {
-  coefficients =
-    fit.coefficients.map(value => if value.bits() == 0 { "0" } else { value.to_fixed(4) })
-  "{fit.intercept.to_fixed(4)}; {coefficients.join(", ")}"
 }
 
 test "a path starts from the odds of a yes, where the first predictor is about to enter" {
