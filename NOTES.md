@@ -5,7 +5,7 @@ None.
 
 ## Rules that must always hold
 These hold for both numeric and yes-or-no outcomes.
-1. A predictor that's left out has a coefficient of exactly zero.
+1. A predictor that's left out has a coefficient of exactly zero. Rounding never makes a predictor of a column that the minimum leaves out, and a real coefficient stays, however small my units make it.
 2. A predictor that I marked as required is never screened out.
 3. Screening never costs me a predictor: every column, a left-out copy too, is rechecked before a fit is accepted.
 4. The recommended penalty is the strongest whose error is within one standard error of the best.
@@ -33,6 +33,6 @@ These hold for both numeric and yes-or-no outcomes.
 - If steps tie for the lowest error, the one with the strongest penalty is the best, and its standard error sets the limit.
 - A left-out copy has no say in the automatic penalties.
 - A copy of a lower-numbered column is left out even if that one is left out too.
-- A required column that other required ones already account for can have a coefficient of zero, and then isn't in the entry order.
+- A required column that has no effect, or that other required ones already account for, can have a coefficient of zero, and then isn't in the entry order.
 - Bad folds for yes-or-no outcomes are refused before anything is fitted, so separation never hides them.
 - Two steps with the same number of mistakes tie, and a step that's exactly one standard error above the best is within it, whatever the rounding.

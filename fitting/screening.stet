@@ -7,6 +7,7 @@ import ./design { Design }
 import ./logistic
 import ./newton
 import ./penalty { Penalty }
+import ./polish { without_traces }
 
 // What the screen did with a column, for one fit.
 pub type Screening =
@@ -165,7 +166,7 @@ pub fn solve(
     pulls = pulls_at(design, intercept, coefficients)
     if is_intercept_balanced(design, intercept, coefficients, tolerance)
         and recheck(design, penalty, tolerance, coefficients, pulls) {
-      return Solution {
+      found = Solution {
         penalty,
         intercept,
         coefficients,
@@ -173,12 +174,39 @@ pub fn solve(
         screening,
         needed_jump: search.has_jumped,
       }
+
+      return without_traces(design, found, tolerance)
     }
 
     // If only a left-out copy is unbalanced, its original has to leave room for its drift.
     has_work = recall(design, search, coefficients, pulls, edit screening)
     if not has_work { search.tolerance = tolerance / 2.0 }
   }
+}
+
+// What holds of every solution that `solve` returns.
+pub spec fn is_accepted(design: Design, solution: Solution, tolerance: F64) -> Bool {
+  is_optimal(design, solution.intercept, solution.coefficients, solution.penalty, tolerance)
+    and skips_only_unused(design, solution.coefficients, solution.screening)
+    and skips_copies(design, solution.coefficients, solution.screening)
+}
+
+// Brings the pulls up to date with the coefficients, and returns none if they fail the recheck.
+pub fn rechecked(design: Design, take solution: Solution, tolerance: F64) -> Solution? {
+  require solution.coefficients.size == design.columns.size
+
+  claim if result is some(found) {
+    identical(found, Solution { ..old solution, pulls: found.pulls })
+      and is_optimal(design, found.intercept, found.coefficients, found.penalty, tolerance)
+  }
+
+  pulls = pulls_at(design, solution.intercept, solution.coefficients)
+  if not is_intercept_balanced(design, solution.intercept, solution.coefficients, tolerance)
+      or not recheck(design, solution.penalty, tolerance, solution.coefficients, pulls) {
+    return none
+  }
+
+  Solution { ..solution, pulls }
 }
 
 pub spec fn skips_only_unused(design: Design, coefficients: [F64], screening: [Screening]) -> Bool {
@@ -214,7 +242,7 @@ fn screen(design: Design, previous: Solution, penalty: Penalty) -> List<Screenin
   })
 }
 
-fn candidates(screening: [Screening]) -> List<Int> {
+pub fn candidates(screening: [Screening]) -> List<Int> {
   claim every column in result {
     0 <= column < screening.size and screening[column] is not :skipped
   }
@@ -289,7 +317,7 @@ fn pulls_at(design: Design, intercept: F64, coefficients: [F64]) -> List<F64> {
   design.columns.map(column => math.dot(column.values, residuals))
 }
 
-fn residuals_at(design: Design, intercept: F64, coefficients: [F64]) -> List<F64> {
+pub fn residuals_at(design: Design, intercept: F64, coefficients: [F64]) -> List<F64> {
   require coefficients.size == design.columns.size
 
   claim result.size == design.height()
