@@ -1,5 +1,6 @@
 // Checks that nothing else enters when columns with no penalty explain the outcomes.
-import sparsepath { Entry, Options, cross_validate }
+import random
+import sparsepath { Entry, Options, cross_validate, trace_path }
 import ./samples { shown }
 
 const rows: List<List<F64>> = [
@@ -25,4 +26,56 @@ test "a column that explains what they leave still enters at once" {
   outcomes = rows.map(row => row.sum())
   path = cross_validate(rows, outcomes, thirds, Options { required: [0, 1] }).path
   expect path.fits.size == 100 and path.entries.last() == Entry { column: 2, step: 1 }
+}
+
+// Whole numbers. The first `count` columns share a part that's up to `scale` times the rest.
+fn similar_columns(edit rng: random.Rng, count: Int, scale: F64) -> List<List<F64>> {
+  width = count + rng.between(1, 4)
+  List.filled_by(rng.between(12, 30), _ => {
+    common = scale * F64(rng.below(100))
+    List.filled_by(width, column => F64(rng.below(100)) + if column < count { common } else { 0.0 })
+  })
+}
+
+test "outcomes that are built from some columns get those predictors and no others" (
+  seed: u64,
+  are_required: Bool,
+) {
+  var rng = random.new(seed)
+  count = rng.between(2, 4)
+  table_rows = similar_columns(edit rng, count, 10.0.powi(rng.between(0, 5)))
+  effects = List.filled_by(count, _ => F64(rng.between(-2, 2)))
+  built_from = List.filled_by(count, column => column)
+  outcomes = table_rows.map(row => 7.0 + built_from.sum(column => effects[column] * row[column]))
+
+  options = if are_required {
+    Options { required: built_from }
+  } else {
+    Options { penalties: [0.0] }
+  }
+
+  path = trace_path(table_rows, outcomes, options)
+  expect path.penalties() == [0.0]
+  expect path.fits[0].predictors() == built_from.filter(column => effects[column] != 0.0)
+  for column, effect in effects {
+    expect path.fits[0].coefficients[column].is_near(effect, 1e-3)
+  }
+}
+
+test "the difference of two required columns never enters, with either kind of outcome" (
+  seed: u64,
+  yes_or_no: Bool,
+) {
+  var rng = random.new(seed)
+  pairs = similar_columns(edit rng, 2, 10.0.powi(rng.between(0, 3)))
+  distinct = pairs.map(row => copy [row[0], row[1], row[1] - row[0]][..])
+
+  // Each row has both a yes and a no, so nothing separates them.
+  outcomes = List.filled_by(
+    3 * pairs.size,
+    at => F64(if at / pairs.size < 2 { at / pairs.size } else { rng.below(2) }),
+  )
+  path =
+    trace_path(distinct + distinct + distinct, outcomes, Options { required: [0, 1], yes_or_no })
+  expect path.penalties() == [0.0] and path.fits[0].coefficients[2] == 0.0
 }
