@@ -2,6 +2,7 @@
 
 import math
 import ./copies { find_copies, is_redundant }
+import ./least_squares { Basis }
 import ./missing { are_means_of, column_means, filled }
 import ./problem { Cell, Mismatch, Problem, in_range }
 import ./vectors { Centered, centered, subtract_multiple }
@@ -31,11 +32,15 @@ pub type Design {
 
   // What a missing value counts as in each column. It's empty if they aren't filled in.
   pub readonly means: List<F64> = [],
+
+  // It spans the required columns, if there are any. A weighted design has no use for one.
+  pub readonly required_basis: Basis? = none,
 }
   where is_required.size == columns.size
     and drifts.size == columns.size
     and outcomes.values.size > 0
   claim every column in @columns { column.values.size == @outcomes.values.size }
+  claim if @required_basis is some(basis) { basis.height == @outcomes.values.size }
 
   // A column is only left out for the sake of a copy, and never if it's required.
   claim every column, drift in @drifts {
@@ -147,13 +152,27 @@ pub fn Design.new(
   means = if fills_missing { column_means(rows, width) } else { List<F64>() }
   columns = standardized_columns(rows, width, means)
   is_required = List.filled_by(width, column => required.has(column))
+  required_basis: Basis? = if required.is_empty() {
+    none
+  } else {
+    Basis.of(columns, required, rows.size)
+  }
+
   drifts = if is_lasso {
     find_copies(columns, is_required, rows.size)
   } else {
     List<F64?>.filled(width, none)
   }
 
-  Design { columns, is_required, outcomes: standardize(outcomes), is_yes_or_no, drifts, means }
+  Design {
+    columns,
+    is_required,
+    outcomes: standardize(outcomes),
+    is_yes_or_no,
+    drifts,
+    means,
+    required_basis,
+  }
 }
 
 // The least-squares problem in just the `chosen` columns, where each row counts by its weight. At

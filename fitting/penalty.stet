@@ -11,6 +11,8 @@ pub fn Penalty.on(self, design: Design, column: Int) -> Penalty {
   if design.is_required[column] { Penalty { lasso: 0.0, ridge: 0.0 } } else { self }
 }
 
+pub fn Penalty.is_zero(self) -> Bool { @lasso == 0.0 and @ridge == 0.0 }
+
 pub fn Penalty.cost(self, coefficient: F64) -> F64 {
   @lasso * coefficient.abs() + @ridge * coefficient * coefficient / 2.0
 }

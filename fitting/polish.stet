@@ -5,70 +5,139 @@
 import math
 import ./descent { Search, moves_only }
 import ./design { Design }
+import ./least_squares { Basis }
 import ./logistic
 import ./screening { Solution, candidates, is_accepted, is_optimal, rechecked, residuals_at }
-import ./vectors { largest_magnitude, nonzero_positions }
+import ./vectors { largest_magnitude, length, nonzero_positions }
 
 // A coefficient that's no larger than this, in standardized units, is a suspect.
 const usual_trace = 1e-6
 
+// Other columns can take up a fit's slack, so up to this many times that calls for a polish too.
+pub const slack_reach = 10.0
+
+// Standardized residuals that are no longer than this may be all the search's own error.
+const nearly_perfect = 1e-3
+
 // Two polished fits are the same if their standardized residuals are no further apart than this.
 const same_fit = 1e-9
 
-// A polished fit aims to miss its conditions by at most this, for coefficients of up to 1.
+// A polished fit aims to miss its conditions by at most this.
 const precision = 1e-14
 
 // A polish starts so near the minimum that, if these aren't enough, rounding is in its way.
 const polish_sweeps = 100
 
-// The same fit, with a zero for each trace. It's unchanged if there are none.
+// The same fit, with a zero for each trace. It's unchanged if its predictors were right.
 pub fn without_traces(design: Design, take solution: Solution, tolerance: F64) -> Solution {
   proved require is_accepted(design, solution, tolerance)
 
   claim is_accepted(design, result, tolerance) and identical(result.penalty, old solution.penalty)
 
   predictors = nonzero_positions(solution.coefficients)
-  if not predictors.any(column => size_of(design, solution, column) <= usual_trace) {
-    return solution
-  }
+  limit = max(usual_trace, slack_reach * slack_of(design, solution))
+  has_suspect = predictors.any(column => size_of(design, solution, column) <= limit)
+
+  // A perfect fit leaves no pull at all, so similar columns can trade any amount within tolerance.
+  may_be_perfect = solution.penalty.is_zero()
+    and predictors.size < design.height()
+    and unexplained(design, solution) <= nearly_perfect
+  if not (has_suspect or may_be_perfect) { return solution }
 
   exact = polished(design, solution, tolerance)
-  if predictors.all(column => exact.has_predictor(column)) { solution } else { exact }
+  if nonzero_positions(exact.coefficients) == predictors { solution } else { exact }
 }
 
 // The same fit, as exact as floats allow, and with a zero for each trace.
-fn polished(design: Design, take solution: Solution, tolerance: F64) -> Solution {
+pub fn polished(design: Design, take solution: Solution, tolerance: F64) -> Solution {
   proved require is_accepted(design, solution, tolerance)
 
   claim is_accepted(design, result, tolerance) and identical(result.penalty, old solution.penalty)
 
-  var in_use = candidates(solution.screening).filter(column => solution.has_predictor(column))
+  var in_use = columns_to_polish(design, solution)
   var exact = refitted(design, solution, in_use, tolerance) else return solution
 
+  // There can be hundreds of plain traces, so they're tried together.
+  plain = in_use.filter(column => size_of(design, exact, column) <= same_fit)
+  _ = take_out(design, plain, edit in_use, edit exact, tolerance)
+
+  // A large coefficient's rounding can leave a larger trace.
+  limit = usual_trace * max(1.0, largest_magnitude(exact.coefficients))
   suspects = in_use.filter(column => {
-    min(size_of(design, solution, column), size_of(design, exact, column)) <= usual_trace
+    min(size_of(design, solution, column), size_of(design, exact, column)) <= limit
   })
 
   // Polishing shrinks traces far below real coefficients, so the first real one ends the search.
   for suspect in suspects.sorted_by(column => size_of(design, exact, column)) {
-    invariant is_accepted(design, exact, tolerance) and identical(exact.penalty, solution.penalty)
-    invariant every column in in_use {
-      0 <= column < solution.screening.size and solution.screening[column] is not :skipped
-    }
-
-    invariant exact.screening == solution.screening
-
-    in_use.retain(column => column != suspect)
-    if not exact.has_predictor(suspect) { continue }
-
-    var start = copy exact
-    start.coefficients[suspect] = 0.0
-    without = refitted(design, start, in_use, tolerance) else break
-    if not (distance(design, exact, without) <= same_fit) { break }
-    exact = without
+    if not take_out(design, [suspect], edit in_use, edit exact, tolerance) { break }
   }
 
   exact
+}
+
+// The predictors and the required columns. With no penalty any other may be wanted too, if there's
+// something left to explain, and there aren't so many that they could explain anything.
+fn columns_to_polish(design: Design, solution: Solution) -> List<Int> {
+  require solution.coefficients.size == design.columns.size
+
+  claim are_kept(solution, result)
+
+  kept = candidates(solution.screening)
+  wants_all = solution.penalty.is_zero()
+    and kept.size < design.height()
+    and unexplained(design, solution)
+      > max(same_fit, precision * largest_magnitude(solution.coefficients))
+  kept.filter(column => wants_all or design.is_required[column] or solution.has_predictor(column))
+}
+
+spec fn are_kept(solution: Solution, columns: [Int]) -> Bool {
+  every column in columns {
+    0 <= column < solution.screening.size and solution.screening[column] is not :skipped
+  }
+}
+
+// Takes the suspects out if the other columns give the same fit, and returns whether they do.
+fn take_out(
+  design: Design,
+  suspects: [Int],
+  edit in_use: List<Int>,
+  edit exact: Solution,
+  tolerance: F64,
+) -> Bool {
+  proved require is_accepted(design, exact, tolerance) and are_kept(exact, in_use)
+
+  claim is_accepted(design, exact, tolerance) and are_kept(exact, in_use)
+  claim identical(exact.penalty, old exact.penalty)
+
+  others = in_use.filter(column => not suspects.has(column))
+  if suspects.any(column => exact.has_predictor(column)) {
+    coefficients = List.filled_by(design.columns.size, column => {
+      if suspects.has(column) { 0.0 } else { exact.coefficients[column] }
+    })
+
+    without =
+      refitted(design, Solution { ..exact, coefficients }, others, tolerance) else return false
+    if not (distance(design, exact, without) <= same_fit) { return false }
+    exact = without
+  }
+
+  in_use = others
+  true
+}
+
+// How much of the residuals the required columns could still explain. If they're much alike, that
+// can be far more than the pull on any one of them.
+pub fn slack_of(design: Design, solution: Solution) -> F64 {
+  require solution.coefficients.size == design.columns.size
+
+  basis = design.required_basis else return 0.0
+  length(basis.amounts_in(residuals_at(design, solution.intercept, solution.coefficients)))
+}
+
+fn unexplained(design: Design, solution: Solution) -> F64 {
+  require solution.coefficients.size == design.columns.size
+
+  length(residuals_at(design, solution.intercept, solution.coefficients))
 }
 
 // A strong ridge shrinks real coefficients and traces alike, so this undoes that.
@@ -91,10 +160,9 @@ fn refitted(design: Design, start: Solution, columns: [Int], tolerance: F64) -> 
   }
 
   var intercept = start.intercept, coefficients = start.coefficients
-  largest = largest_magnitude(coefficients)
   var search = Search {
     penalty: start.penalty,
-    tolerance: min(tolerance, precision * max(1.0, largest)),
+    tolerance: min(tolerance, precision),
     sweeps_left: polish_sweeps,
   }
 
@@ -102,13 +170,41 @@ fn refitted(design: Design, start: Solution, columns: [Int], tolerance: F64) -> 
   if design.is_yes_or_no {
     logistic.descend(edit search, design, columns, edit intercept, edit coefficients) catch _ {}
   } else {
-    search.descend(design, columns, edit coefficients) catch _ {}
+    free = columns.filter(column => start.penalty.on(design, column).is_zero())
+    basis = Basis.of(design.columns, free, design.height())
+    descend_without_slack(edit search, design, columns, basis, edit coefficients) catch _ {}
   }
 
   // Columns that are all but copies can fit noise with huge coefficients, whose rounding would keep
   // the next steps from converging.
-  if not (largest_magnitude(coefficients) <= 1.1 * largest + 100.0) { return none }
+  ceiling = 1.1 * largest_magnitude(start.coefficients) + 100.0
+  if not (largest_magnitude(coefficients) <= ceiling) { return none }
   rechecked(design, Solution { ..start, intercept, coefficients }, tolerance)
+}
+
+// Takes turns between fitting the basis exactly and balancing all the columns, while that helps.
+fn descend_without_slack(
+  edit search: Search,
+  design: Design,
+  columns: [Int],
+  basis: Basis,
+  edit coefficients: [F64],
+) {
+  require coefficients.size == design.columns.size and basis.height == design.height()
+  proved require design.has_columns(columns)
+  proved require every column in basis.chosen { columns.has(column) }
+
+  claim moves_only(columns, old coefficients, coefficients)
+
+  var last_slack = F64.infinity()
+  loop {
+    decreases search.sweeps_left
+
+    slack = basis.refit(design, edit coefficients)
+    search.descend(design, columns, edit coefficients)
+    if slack <= same_fit or slack > 0.9 * last_slack { return }
+    last_slack = slack
+  }
 }
 
 fn distance(design: Design, a: Solution, b: Solution) -> F64 {

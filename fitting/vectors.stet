@@ -8,6 +8,8 @@ pub simd fn subtract_multiple(edit target: [F64], factor: F64, values: [F64]) {
   for at in 0..target.size { target[at] -= factor * values[at] }
 }
 
+pub fn length(numbers: [F64]) -> F64 { math.dot(numbers, numbers).sqrt() }
+
 pub fn largest_magnitude(numbers: [F64]) -> F64 {
   var largest = 0.0
   for number in numbers { largest = max(largest, number.abs()) }

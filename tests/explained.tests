@@ -28,6 +28,12 @@ test "a column that explains what they leave still enters at once" {
   expect path.fits.size == 100 and path.entries.last() == Entry { column: 2, step: 1 }
 }
 
+test "with no penalty, a column isn't left out for being like one that's in" {
+  close = rows.map(row => copy [100.0 * row[0], 99.0 * row[0] + row[1]][..])
+  fit = trace_path(close, close.map(row => row.sum()), Options { penalties: [0.0] }).fits[0]
+  expect shown(fit).ends_with("; 1.0000, 1.0000")
+}
+
 // Whole numbers. The first `count` columns share a part that's up to `scale` times the rest.
 fn similar_columns(edit rng: random.Rng, count: Int, scale: F64) -> List<List<F64>> {
   width = count + rng.between(1, 4)
@@ -78,4 +84,14 @@ test "the difference of two required columns never enters, with either kind of o
   path =
     trace_path(distinct + distinct + distinct, outcomes, Options { required: [0, 1], yes_or_no })
   expect path.penalties() == [0.0] and path.fits[0].coefficients[2] == 0.0
+}
+
+test "required columns that separate the outcomes but for ties don't make a fold fail" {
+  // In the limit nothing would enter, but at the penalty 0 the three columns separate a fold.
+  tied = ["103", "110", "311", "020", "101", "100", "111", "201", "221", "201", "301"].map(
+    digits => digits.bytes.map(digit => F64(digit - '0'))
+  )
+  outcomes = [0.0, 1.0, 0.0, 1.0, 0.0, 1.0, 1.0, 0.0, 0.0, 1.0, 1.0]
+  options = Options { yes_or_no: true, required: [1, 2], steps: 10 }
+  expect cross_validate(tied, outcomes, List.filled_by(11, row => row % 3), options) succeeds
 }
