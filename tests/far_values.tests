@@ -1,4 +1,5 @@
 // Checks that a far value never hides what the rest of its column says about yes-or-no outcomes.
+import random
 import sparsepath { Fit, Options, trace_path }
 import ./samples { Sample, shown }
 
@@ -27,4 +28,68 @@ test "a very far one gives that fit to within 1%, or doesn't converge" {
 test "a looser tolerance then gives the fit, and doesn't erase it" {
   fit = fitted(rising_to(each(1e8, 1e10)), Options { required: [0], tolerance: each(1e-6, 1e-3) })
   expect fit is some(found) and 0.753 <= found.coefficients[0] <= 0.768
+}
+
+// Two columns of whole numbers from 0 to 9. Three rows come with both outcomes, so that nothing
+// separates them even with ties.
+fn ordinary(edit rng: random.Rng) -> Sample {
+  anchors: List<List<F64>> = [[0.0, 0.0], [9.0, 0.0], [0.0, 9.0]]
+  drawn = List.filled_by(rng.between(6, 20), _ => List.filled_by(2, _ => F64(rng.below(10))))
+  outcomes = drawn.map(row => if rng.float() < 0.2 + 0.07 * row[0] { 1.0 } else { 0.0 })
+  Sample { rows: drawn + anchors + anchors, outcomes: outcomes + [0.0, 0.0, 0.0, 1.0, 1.0, 1.0] }
+}
+
+// With no penalty the residuals are uncorrelated with each column. This asks for that in the units
+// of the ordinary values.
+fn expect_minimum(sample: Sample, fit: Fit) {
+  residuals = List.filled_by(sample.rows.size, at => {
+    (row, side) = (sample.rows[at], 2.0 * sample.outcomes[at] - 1.0)
+    log_odds = fit.intercept + fit.coefficients[0] * row[0] + fit.coefficients[1] * row[1]
+    side / (1.0 + (side * log_odds).exp())
+  })
+
+  expect residuals.sum().is_near(0.0, 0.01)
+  for column in 0..2 {
+    pull = List.filled_by(residuals.size, at => residuals[at] * sample.rows[at][column]).sum()
+    expect pull.is_near(0.0, 0.01)
+  }
+}
+
+type Stray = one | in_both_columns | in_two_rows | on_two_scales | in_most_rows
+
+test "wherever far values are, a fit is the minimum or doesn't converge" (
+  seed: u64,
+  stray: Stray,
+  is_required: Bool,
+) {
+  var rng = random.new(seed)
+  var sample = ordinary(edit rng)
+  power = rng.between(3, 12)
+  far = 10.0.powi(power) * [1.0, -1.0][rng.below(2)]
+  sample.rows[0][0] = far
+  match stray {
+    :one => {}
+    :in_both_columns => sample.rows[0][1] = far
+    :in_two_rows => sample.rows[1][1] = far
+    :on_two_scales => sample.rows[1][0] = far.abs().sqrt()
+    :in_most_rows => for _ in 0..30 {
+      sample.rows.push([far, F64(rng.below(10))])
+      sample.outcomes.push(sample.outcomes[0])
+    }
+  }
+
+  options = if is_required { Options { required: [0, 1] } } else { Options { penalties: [0.0] } }
+  if fitted(sample, options) is some(fit) { expect_minimum(sample, fit) } else { expect power > 6 }
+}
+
+test "a required mark that only yes rows have isn't taken for a far value" (seed: u64) {
+  var rng = random.new(seed)
+  var sample = ordinary(edit rng)
+  (unit, origin) = [(1.0, 0.0), (0.1, 7.0), (1e10, 0.0)][rng.below(3)]
+  for at, outcome in sample.outcomes {
+    is_marked = at < 6 and rng.below(2) == 0
+    sample.rows[at].push(origin + if is_marked { unit * outcome } else { 0.0 })
+  }
+
+  expect fitted(sample, Options { required: [0, 2], steps: 10 }) is not none
 }
