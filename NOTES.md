@@ -20,6 +20,7 @@ These hold for both numeric and yes-or-no outcomes.
 13. A predicted probability is never below 0, above 1 or NaN.
 14. With `fill_missing`, a missing value in the table or in a row to predict is never refused, and never puts a NaN in a result.
 15. A known value is never changed, so a table with no gaps gets the same fits and scores with `fill_missing` as without it.
+16. A fit that I'm given is the minimum, within README.md's limits. So a far value never erases the effect of the rest of its column.
 
 ## Other rules
 - A required predictor has no penalty, so the path starts from the required predictors alone instead of from none.

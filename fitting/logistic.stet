@@ -3,9 +3,10 @@
 // numeric fit, so penalties, pulls and tolerances mean the same for both.
 
 import math
+import ./bulk
 import ./descent { Search, moves_only }
 import ./design { Design }
-import ./penalty { Penalty }
+import ./penalty { Miss, Penalty }
 import ./problem { Problem }
 import ./vectors { subtract_multiple }
 
@@ -46,8 +47,9 @@ pub fn descend(
     if is_unpenalized and separates(design, log_odds) { fail Problem.separated }
     worst = worst_miss(search, design, candidates, log_odds, coefficients) else return
 
-    var inner = Search { ..search, tolerance: max(step_precision * worst, search.tolerance / 2.0) }
-    step = newton_step(edit inner, design, candidates, log_odds, coefficients, worst)
+    tolerance = max(step_precision * worst.size, worst.allowed / 2.0)
+    var inner = Search { ..search, tolerance }
+    step = newton_step(edit inner, design, candidates, log_odds, coefficients, worst.size)
     search.sweeps_left = inner.sweeps_left
 
     share = safe_share(design, search.penalty, log_odds, coefficients, step)
@@ -81,7 +83,7 @@ fn worst_miss(
   candidates: [Int],
   log_odds: [F64],
   coefficients: [F64],
-) -> F64? {
+) -> Miss? {
   require coefficients.size == design.columns.size and log_odds.size == design.height()
   proved require design.has_columns(candidates)
 
@@ -95,7 +97,10 @@ fn worst_miss(
     worst = max(worst else 0.0, penalty.miss(coefficients[column], pull))
   }
 
-  worst
+  if worst is some(size) { return Miss { size, allowed: search.tolerance } }
+
+  // With far values, that isn't enough.
+  bulk.first_miss(search, design, candidates, residuals, coefficients)
 }
 
 // A change to the intercept and to each coefficient.

@@ -169,6 +169,12 @@ fn refitted(design: Design, start: Solution, columns: [Int], tolerance: F64) -> 
   // Falling short of that aim does no harm, since the recheck decides whether the fit stands.
   if design.is_yes_or_no {
     logistic.descend(edit search, design, columns, edit intercept, edit coefficients) catch _ {}
+
+    // Only the descent judges a column with far values, so it does have to finish at `tolerance`.
+    search = Search { ..search, tolerance, sweeps_left: polish_sweeps }
+    logistic.descend(edit search, design, columns, edit intercept, edit coefficients) catch _ {
+      return none
+    }
   } else {
     free = columns.filter(column => start.penalty.on(design, column).is_zero())
     basis = Basis.of(design.columns, free, design.height())

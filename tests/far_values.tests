@@ -30,6 +30,30 @@ test "a looser tolerance then gives the fit, and doesn't erase it" {
   expect fit is some(found) and 0.753 <= found.coefficients[0] <= 0.768
 }
 
+test "a code on rows of both outcomes doesn't erase the rest, if a required mark accounts for it" {
+  far = each(1e4, 1e8, 1e10, 1e12)
+  Sample { rows, outcomes } = rising_to(far)
+  marked = (rows + [[far]]).map(row => row + [if row[0] == far { 1.0 } else { 0.0 }])
+  fit = fitted(Sample { rows: marked, outcomes: outcomes + [0.0] }, Options { required: [0, 1] })
+  expect if fit is some(found) { 0.753 <= found.coefficients[0] <= 0.768 } else { far > 1e4 }
+}
+
+test "a second far value, whose row is nearly certain, doesn't loosen the fit" {
+  first = [
+    1e8, 1e4, 5.0, 1.0, 2.0, 4.0, 0.0, 1.0, 7.0, 2.0, 4.0, 3.0, 6.0, 9.0, 1.0, 8.0, 4.0, 8.0, 6.0,
+    5.0, 0.0, 9.0, 0.0, 0.0, 9.0, 0.0,
+  ]
+  (second, outcomes) = ("55248593748962999447009009", "00001000101001010111000111")
+  sample = Sample {
+    rows: List.filled_by(first.size, at => [first[at], F64(second[at] - '0')]),
+    outcomes: outcomes.bytes.map(digit => F64(digit - '0')),
+  }
+
+  // The figure is from Newton's method with 70 digits.
+  fit = fitted(sample, Options { penalties: [0.0] })
+  expect fit is some(found) and found.coefficients[0].is_near(-6.343272e-4, 1e-7)
+}
+
 // Two columns of whole numbers from 0 to 9. Three rows come with both outcomes, so that nothing
 // separates them even with ties.
 fn ordinary(edit rng: random.Rng) -> Sample {
@@ -40,7 +64,7 @@ fn ordinary(edit rng: random.Rng) -> Sample {
 }
 
 // With no penalty the residuals are uncorrelated with each column. This asks for that in the units
-// of the ordinary values.
+// of the ordinary values, or of a far one if the fit is unsure of its row.
 fn expect_minimum(sample: Sample, fit: Fit) {
   residuals = List.filled_by(sample.rows.size, at => {
     (row, side) = (sample.rows[at], 2.0 * sample.outcomes[at] - 1.0)
@@ -50,8 +74,8 @@ fn expect_minimum(sample: Sample, fit: Fit) {
 
   expect residuals.sum().is_near(0.0, 0.01)
   for column in 0..2 {
-    pull = List.filled_by(residuals.size, at => residuals[at] * sample.rows[at][column]).sum()
-    expect pull.is_near(0.0, 0.01)
+    terms = List.filled_by(residuals.size, at => residuals[at] * sample.rows[at][column])
+    expect terms.sum().is_near(0.0, 0.01 + 1e-3 * terms.sum(term => term.abs()))
   }
 }
 
