@@ -143,14 +143,14 @@ pub fn Design.new(
 
   claim if succeeds {
     every column, standardized in result.columns {
-      is_column_of(standardized, rows, column, result.means)
+      is_column_of(standardized, rows, column, result.means, required.has(column))
     }
   }
 
   check_table(rows, outcomes, required, is_yes_or_no, fills_missing)
   width = rows[0].size
   means = if fills_missing { column_means(rows, width) } else { List<F64>() }
-  columns = standardized_columns(rows, width, means)
+  columns = standardized_columns(rows, width, means, required)
   is_required = List.filled_by(width, column => required.has(column))
   required_basis: Basis? = if required.is_empty() {
     none
@@ -280,6 +280,7 @@ spec fn is_column_of(
   rows: [List<F64>],
   column: Int,
   means: [F64],
+  is_required: Bool,
 ) -> Bool {
   opaque
 
@@ -293,30 +294,39 @@ spec fn is_column_of(
             identical(values[at], row[column])
           }
       }
-      and standardize(values) returns expected
+      and standardize(values, not is_required) returns expected
       and identical(standardized, expected)
   }
 }
 
-fn standardized_columns(rows: [List<F64>], width: Size, means: [F64]) -> List<Standardized> {
+fn standardized_columns(
+  rows: [List<F64>],
+  width: Size,
+  means: [F64],
+  required: [Int],
+) -> List<Standardized> {
   proved require every row in rows { row.size == width }
 
   claim succeeds or fails :out_of_range
   claim if succeeds {
     result.size == width and every column, standardized in result {
-      standardized.values.size == rows.size and is_column_of(standardized, rows, column, means)
+      standardized.values.size == rows.size
+        and is_column_of(standardized, rows, column, means, required.has(column))
     }
   }
 
   var columns = List<Standardized>()
   for column in 0..width {
-    columns.push(standardize(rows.map(row => filled(row[column], column, means))))
+    values = rows.map(row => filled(row[column], column, means))
+    columns.push(standardize(values, is_optional: not required.has(column)))
   }
 
   columns
 }
 
-fn standardize(numbers: [F64]) -> Standardized {
+// A spread that underflows can't be divided by. Numbers that the model can do without then count as
+// constant, and others are a failure.
+fn standardize(numbers: [F64], is_optional: Bool = false) -> Standardized {
   claim if succeeds { result.values.size == numbers.size }
   claim succeeds or fails :out_of_range
 
@@ -324,7 +334,7 @@ fn standardize(numbers: [F64]) -> Standardized {
   var values = deviations
   length = math.dot(values, values).sqrt()
   spread = length / F64(values.size).sqrt()
-  if spread <= rounding_noise {
+  if spread <= rounding_noise or (is_optional and spread.ldexp(exponent) < F64.smallest_normal()) {
     return Standardized { values: List.filled(values.size, 0.0), mean, spread: 1.0 }
   }
 

@@ -73,13 +73,9 @@ test "a table with gaps gets exactly the path and predictions of one that's fill
   sample = whole.with_gaps(rng.next(), rng.between(1, 6))
   filling = Options { ..options, fill_missing: true }
 
-  // With these outcomes nothing is fitted, so only standardizing an extreme column can fail.
+  // With these outcomes nothing is fitted, so nothing can fail.
   zeros = sample.rows.map(_ => 0.0)
-  flat = trace_path(sample.rows, zeros, Options { fill_missing: true }) catch problem {
-    expect problem == :out_of_range and sample.rows.any(row => row.has(5e-324))
-    return
-  }
-
+  flat = trace_path(sample.rows, zeros, Options { fill_missing: true })
   means = flat.fits[0].means
   rows = sample.rows.map(row => filled_by_hand(row, means))
   path = trace_path(sample.rows, sample.outcomes, filling) catch problem {
