@@ -29,10 +29,10 @@ These hold for both numeric and yes-or-no outcomes.
 - An infinity in the table, or an outcome that's missing (NaN) or infinite, is refused. So is a missing value in the table, unless I set `fill_missing`.
 - With `fill_missing`, a missing value counts as the mean of its column's known values, or as 0 if there are none. Each fit remembers those means, and predicts with them.
 - A column whose values are the same, or differ only in their last two or three bits, has a coefficient of zero even if it's required. The intercept stands for it.
-- A column that isn't required also counts as constant if its standard deviation is below the smallest normal float. A required column or outcomes that small are a failure.
 - If no column would ever enter, to within `tolerance`, as when the outcomes are constant, every column is required or the required ones explain everything, the automatic path is a single fit with a penalty of 0.
 - A result that overflows a float is a failure. So is a coefficient, an automatic penalty or a squared error that underflows, but an intercept, a column's mean or a prediction may be as small as it likes. Log-odds that overflow are a failure too, and a deviance below about 1e-16 counts as 0.
 - If steps tie for the lowest error, the one with the strongest penalty is the best, and its standard error sets the limit.
+- If the required columns separate the outcomes but for ties, the automatic path can have penalties of about `tolerance`, in place of the single penalty 0.
 - A left-out copy has no say in the automatic penalties.
 - A copy of a lower-numbered column is left out even if that one is left out too.
 - A required column that has no effect, or that other required ones already account for, can have a coefficient of zero, and then isn't in the entry order.

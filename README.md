@@ -81,7 +81,7 @@ fn main() {
 | `tolerance` | 1e-9 | How far a column may be from its optimality condition, on the scale of a correlation. |
 | `max_sweeps` | 100,000 | The passes that one fit may take before the call fails. |
 | `yes_or_no` | false | The outcomes are 1 for yes and 0 for no, and the fits are logistic. It's never guessed. |
-| `score_by_mistakes` | false | Scores yes-or-no outcomes by wrong calls instead of deviance. It's a bad option for numeric ones. |
+| `score_by_mistakes` | false | Scores yes-or-no outcomes by wrong calls instead of deviance. That [favors noise](#scoring-by-mistakes-favors-noise). It's a bad option for numeric outcomes. |
 | `fill_missing` | false | A NaN in the table, or in a row to predict, counts as its column's mean instead of being refused. |
 
 ## The method
@@ -91,11 +91,22 @@ With n rows, `a` for `lasso_share`, and `z[j]` for coefficient j times its colum
 
 The second sum leaves out the intercept and the required columns, and standard deviations divide by n. So the units of your columns and outcomes don't affect which model is chosen.
 
-A fit is a minimum only to within `tolerance`. If two columns agree to about eight digits or more, as a start time and an end time can, an effect of their difference may be missed or may not converge. Pass the difference as a column instead.
+A fit is a minimum only to within `tolerance`. If two columns agree to about eight digits or more, as a start time and an end time can, an effect of their difference may be missed or may not converge. From about seven digits, other columns may enter in its place. Pass the difference as a column instead.
+
+If several fits share the minimum, you get one of them, and not always the one with the fewest predictors. So the lasso may keep all the dummies of a factor, where one fewer would do as well.
+
+A column that isn't required counts as constant, with a coefficient of zero, if its standard deviation is below the smallest normal float, about 2.2e-308. Each fold judges that on the rows that it's fitted to. A required column or outcomes that small fail with `:out_of_range`. So does a slightly larger column if it enters, and its coefficient or a held-out row's error overflows.
 
 A score belongs to its penalty, and each fold chooses its own predictors at that penalty. That goes for the first step too, so a fold's first fit can hold predictors that the returned one doesn't.
 
-Each fit starts from the last, screens columns by the sequential strong rule, and runs coordinate descent on the rest. If that's slow, a linear solve on the predictors in use speeds it up. Ten folds of a 100 × 500 table take about 0.2 s for the lasso, and up to a few seconds for an elastic net on nearly identical columns (bench/main.stet). Tens of thousands of nearly identical columns can take minutes, and longer with few `steps` than with many.
+Each fit starts from the last, screens columns by the sequential strong rule, and runs coordinate descent on the rest. If that's slow, a linear solve on the predictors in use speeds it up. Ten folds of a 100 × 500 table take about 0.2 s for the lasso, and up to a few seconds for an elastic net on nearly identical columns (bench/main.stet). Tens of thousands of nearly identical columns can take minutes, and longer with few `steps` than with many. So can thousands of rows, or about as many rows as columns. Most of that time goes on the last steps, which a higher `last_ratio` leaves out.
+
+### Exact zeros
+The search can leave a trace, such as 1e-14, on a column that the minimum leaves out. So a fit with a coefficient below about a millionth, in standardized units, is polished to nearly full precision, and fitted again without that column. If that's the same fit to within 1e-9, and still within `tolerance`, the coefficient is exactly zero. That goes for a required column too. Your units have no say in it, and a coefficient that the fit needs stays, however small it is. With a `tolerance` much looser than the default, a larger leftover can stay too.
+
+A fit is also polished if similar required columns may have left something for others to explain, or if it's nearly perfect at a penalty of 0. So when the required columns explain everything, the path is one fit, with no other predictor.
+
+Each polish takes up to a few hundred passes of its own, which don't count toward `max_sweeps`. It's seldom needed, but a path takes several times as long if the required columns agree to five digits or more, or leave only a millionth of the outcomes to explain.
 
 ### The entry order
 Among predictors that share a first step, required ones come first, by column. The others are listed by the penalty at which each really enters, strongest first, even if they're already in at step 0. That's found by fitting more penalties between the steps. Those fits aren't returned, but they use your options, and like any other they fail the call if they don't converge. The limits are:
@@ -103,7 +114,7 @@ Among predictors that share a first step, required ones come first, by column. T
 - If a predictor enters more than once between two steps, any of those entries may count.
 - A predictor that's in no returned fit isn't listed.
 
-It takes one or two extra fits for each predictor that shares a step, and none in the folds. With the default `steps`, that adds up to a third to ten folds of a 100 × 500 table. A shorter path doesn't make it cheaper. So it can double or triple the time of an elastic net that's mostly ridge and has few steps, and it's most of the time for `penalties: [0.0]`, though at that size both stay under a second. It nearly doubles the time for a 5,000 × 500 table.
+It takes one or two extra fits for each predictor that shares a step, and none in the folds. With the default `steps`, that adds up to a third to ten folds of a 100 × 500 table. A shorter path doesn't make it cheaper. So it can double or triple the time of an elastic net that's mostly ridge and has few steps, and it's most of the time for `penalties: [0.0]`, though at that size both stay under a second. It nearly doubles the time for a 5,000 × 500 table. On a very wide table it can take minutes where the fits take seconds, as with 100 × 20,000 and a `lasso_share` of 0.01. It can't be turned off.
 
 ### Copies of a column
 Two columns are copies if one is a nonzero multiple of the other plus a constant, as with Celsius and Fahrenheit. With a `lasso_share` of 1, a column that isn't required is left out if it's a copy of a required column or of a lower-numbered one. In every fit it's `:skipped`, with a coefficient of exactly zero, so it isn't in the entry order. Each fold judges this on the rows that it's fitted to. An elastic net shares an effect among copies.
@@ -112,7 +123,7 @@ Copies have to match to within floating-point rounding. With both scaled to a me
 
     min((16 * root_mean_square / sd + n) * 2.2e-16, 0.001)
 
-So on a small table they agree to about 14 digits, and a conversion that was rounded to a few decimals is an ordinary column. The limit of 0.001 keeps a column that varies only in its last digits from passing for a copy of others.
+So on a small table they agree to about 14 digits, and a conversion that lost digits, by being rounded to a few decimals or saved with 12, is an ordinary column. It may share an effect with its original. The limit of 0.001 keeps a column that varies only in its last digits from passing for a copy of others.
 
 A left-out copy is rechecked on its own values, like any column. It has to be within `tolerance`, or if that's smaller, within twice the roundings that lie between it and the column that stays. With the default `tolerance`, that only matters for values some 100,000 times their standard deviation, or for a million rows.
 
@@ -130,7 +141,7 @@ A row's log-odds `t` is the intercept plus each coefficient times its value, and
 
 The intercept and the required columns have no penalty. Screening, copies and the entry order work as above. Such a `Fit` has `yes_or_no` set, and `predict` returns the probability of yes. Huge log-odds give 0 or 1, and only fail if they overflow a float.
 
-Each fit takes a few Newton steps, and solves each by the same descent. `max_sweeps` counts the passes of all the steps together. `tolerance` bounds the miss in the intercept's condition and in each standardized column's, divided by the outcomes' standard deviation. If one value lies some 100 million times further out than the rest of its column, rounding is as large as the default `tolerance`. A fit can then miss by a few times that, or not converge.
+Each fit takes a few Newton steps, and solves each by the same descent. `max_sweeps` counts the passes of all the steps together. `tolerance` bounds the miss in the intercept's condition and in each standardized column's, divided by the outcomes' standard deviation.
 
 Ten folds of a 100 × 500 table take about 0.3 s for the lasso, and up to a few seconds for an elastic net on nearly identical columns. A tall table is much slower than with numeric outcomes: 5,000 × 500 takes about 100 s, against 6 s.
 
@@ -150,6 +161,16 @@ If no column would ever enter, the automatic path is the single penalty 0. A fol
 
 **The limit:** if the columns would separate but for rows that tie, or `tolerance` is too loose to tell, you may get either that failure or a fit within `tolerance`. A required mark that only yes rows have is an example. In such a fit its coefficient is large, and the size means nothing.
 
+### Far values
+With yes-or-no outcomes, a column with values over 1,000 times further out than the rest, such as a stray code, also has to meet its condition on the scale of the rest. For values up to 1e12 times further out, you get the minimum to within 1%, or the call fails with `:not_converged`. From about 1e9 that failure is common, because rounding is larger than the default `tolerance`. A looser one often helps, but it's better to correct the value or mark it as missing.
+
+**The limit:** beyond 1e12, the rest of the column may be lost in rounding. Its effect can then come out near zero, with no failure. Near 1e12, that can also happen to a very weak effect.
+
+### Scoring by mistakes favors noise
+With `score_by_mistakes`, the recommended model often has predictors that are only noise, above all if you leave one row out at a time. With as many yes rows as no rows, a held-out row's kind is then always the rarer one in the others, so the model with no predictors scores an error of 1, and any other beats it. On 40 × 200 tables of pure noise, that recommended about ten predictors in 40 of 40 tables.
+
+To choose predictors, score by deviance, which is the default, and use about ten folds that each have the table's share of yes rows. That recommended predictors in 9 of 40.
+
 ## What's proved and what's tested
 All of this covers both kinds of outcome.
 
@@ -157,7 +178,7 @@ Proved for every call:
 - Nothing in the package panics, short of running out of memory, and `trace_path` and `cross_validate` always end.
 - A bad table, bad outcomes, bad folds or a bad option is refused. Good input is never called bad: it can only fail with `:not_converged` or `:out_of_range`, or with yes-or-no outcomes, for separation. Bad yes-or-no input is never reported as separated.
 - With `fill_missing`, a missing value doesn't make a table bad, and `predict` doesn't refuse one. A row of the right width with no infinity can only fail with `:out_of_range`.
-- Every fit, in the folds and for the entry order too, is searched for with your `tolerance` and `max_sweeps`.
+- Every fit, in the folds and for the entry order too, is searched for with your `tolerance` and `max_sweeps`. A polish comes after that search.
 
 Proved for every call that returns a result:
 - A required predictor is never screened out.
@@ -172,12 +193,14 @@ Proved for every call that returns a result:
 - A copy that was found is `:skipped`, and exactly zero, in every fit. Only the lasso leaves out copies, and never a required one. Each was matched with a required or lower-numbered column.
 
 Checked on every call, with a proof that the check is never skipped:
-- A fit is accepted only when every column meets its optimality condition to within `tolerance`, on freshly computed residuals. That includes columns that were screened out, left-out copies (with room for their rounding) and a logistic fit's intercept. The check uses your table, your options and that fit's penalty, and afterward the fit is only converted to your units.
+- A fit is accepted only when every column meets its optimality condition to within `tolerance`, on freshly computed residuals. That includes columns that were screened out, left-out copies (with room for their rounding) and a logistic fit's intercept. A polished fit is checked again. The check uses your table, your options and that fit's penalty, and afterward the fit is only converted to your units.
 - No prediction, and none of the `means`, is NaN or infinite. A fit has your `yes_or_no`, and if that's set, its predictions are between 0 and 1.
 
 The proofs stop at the arithmetic, which the claims share with the code, and they assume that Stet's library does what it says. These are only tested:
 - That fits minimize the objective above, with no penalty on required columns. That rests on the standardizing of columns and outcomes, the optimality condition and the intercept. The tests recompute the condition independently, in the caller's units.
-- That a column which passes the screen, but which the penalty leaves out, is exactly zero. The check above allows it a tiny coefficient, which makes it count as a predictor. REVIEWS.md has two cases where that happens.
+- That a column which passes the screen, but which the minimum leaves out, is exactly zero, and that a real coefficient stays. The tests refit drawn tables of zeros and ones without each tiny coefficient, and build outcomes from known effects of similar columns.
+- That a fit with far values is the minimum. The tests recompute the condition in the units of the ordinary values.
+- That a column of tiny values counts as constant. The tests compare the results exactly with those for zeros.
 - The arithmetic of predictions, squared errors, deviances and mistakes, and how `fold_errors` are combined into the `error` and `standard_error` that the recommendation rests on. The tests compare it with a plain version, on drawn tables with shuffled folds of unequal size.
 - The arithmetic of the means, that `predict` puts in the right one, and that gaps put no NaN in a coefficient or a fold's error. The tests compare paths and predictions exactly with those of a table that's filled by hand, and scores with a plain version.
 - That a table with no gaps gets exactly the same fits and scores with `fill_missing` as without it.

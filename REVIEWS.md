@@ -19,7 +19,7 @@ The first two have since been fixed, and the owner chose to leave the others.
 ## 2027-01-07: independent review
 Tried, through a built caller: 6,500 drawn cross-validations with both kinds of outcome, up to 95% gaps and extreme options, on dummies, genotypes, spectra, powers and outliers, with the optimality conditions recomputed separately. Compared 1,500 more with folds that were filled and scored by hand, and with the entry order of a much finer path. Also tried outcomes built from a known answer, small tables full of ties, times with one option changed, and the limits that README.md names. No call panicked, and no bug was found in missing values, scores or the order within a step.
 
-### Bugs
+### Bugs, both since fixed
 Both name a predictor that has no effect. Predictions are hardly changed.
 1. **A column that the lasso leaves out can get a coefficient like 1e-14, and is then reported as a predictor.**
    - Input: the rows [1, 0, 0], [0, 0, 0], [1, 1, 1], [0, 0, 1], [1, 1, 0] and [0, 1, 1], the outcomes 4, -1, 1, -1, 1, -2, the folds 0, 1, 2, 0, 1, 2, and the default options.
@@ -33,7 +33,7 @@ Both name a predictor that has no effect. Predictions are hardly changed.
    - Of 3,000 tables like this one, 202 got 100 steps, and 35 recommended column 2.
 
 ### Put to the owner
-None of these gives a warning. README.md names the first three, and the slow yes-or-no table.
+The third has since been fixed, and the owner chose to leave the others. README.md gives their limits.
 1. **Copies with different gaps share an effect.** On 100 × 50 tables with a real predictor repeated in Fahrenheit and 2% of the values missing, the recommended lasso held both in 35 of 50. Should copies be judged on the rows where both are known?
 2. **A required mark that only yes rows have gets a meaningless coefficient.** With five marked rows in 100 it was 31 to 37, an odds ratio above 1e13, and 24 to 30 with a `tolerance` of 1e-6. Nothing in the fit tells it from a real effect. Should it be a failure?
 3. **One far outlier can erase a required column's effect on yes-or-no outcomes.** Take the values 1, 2, 3, 4, 5, 6, 7, x, with the outcomes 0, 0, 1, 0, 0, 1, 1, 1. The coefficient is 0.76 for x = 100 or 1e6, and 2e-9 for x = 1e10, where the minimum is still 0.76. That's within `tolerance`, but README.md's "miss by a few times that" doesn't prepare a user for it.
@@ -51,9 +51,10 @@ This one looked where the last didn't. Tried, through a built caller:
 No call panicked. Six drawn tables didn't converge, all with yes-or-no outcomes and a required narrow peak, much like README.md's limit on far outliers.
 
 ### Bugs
-No new one was found. The last review's two are still open.
+No new one was found. The last review's two were still open.
 
 ### Put to the owner
+The third has since been fixed. The owner chose to leave the others, and README.md warns of them.
 1. **Scoring by mistakes favors predictors that are only noise.** Take 40 × 200 tables of noise, with 20 yes and 20 no.
    - Leaving one out, the recommended model had predictors in 100 of 100 tables. The model with none scores an error of 1, since the held-out row's kind is always the rarer one in the other rows. README.md doesn't warn of that.
    - With ten balanced folds it was 78 of 100, and 50 with an extra first penalty that keeps every fold's fit empty. That's item 4 of the first review, which you left when it changed 1 recommendation in 100. By deviance the two counts are 27 and 25.
