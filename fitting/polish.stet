@@ -1,6 +1,7 @@
 // Takes out of a fit the predictors that only rounding put there. A column whose pull just equals
-// its penalty belongs at zero, but the search can leave it a trace, which passes the recheck. No
-// size tells a trace from a small effect, so each suspect is put to the test of a fit without it.
+// its penalty belongs at zero, but the search can leave it a trace, which passes the recheck. So
+// can the slack that similar columns leave unfitted. No size tells a trace from a small effect, so
+// each suspect is put to the test of a fit without it.
 
 import math
 import ./descent { Search, moves_only }
