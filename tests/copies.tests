@@ -1,29 +1,19 @@
 // Checks that the lasso keeps just one copy of a column.
 import random
-import sparsepath { Options, cross_validate, trace_path }
-import ./samples { Sample }
+import sparsepath { Fit, Options, cross_validate, trace_path }
+import ./samples { Sample, close_race, shown }
 
-// This is column 1 of `samples.close_race()`, in other units.
+// This is column 1 of `close_race()`, in other units.
 const fahrenheit = [39.2, 35.6, 41.0, 32.0, 39.2, 37.4]
 
-fn with_column(values: [F64]) -> Sample {
-  var sample = samples.close_race()
-  for at, value in values { sample.rows[at].push(value) }
-  sample
-}
-
-// The intercept and the coefficients at a penalty of 0.1. Only an exact zero is shown as 0.
-fn fit_text(sample: Sample, options: Options = Options {}) -> Text {
-  fit = trace_path(sample.rows, sample.outcomes, Options { ..options, penalties: [0.1] }).fits[0]
-  coefficients =
-    fit.coefficients.map(value => if value.bits() == 0 { "0" } else { value.to_fixed(4) })
-  "{fit.intercept.to_fixed(4)}: {coefficients.join(" ")}"
+fn weak_fit(sample: Sample, options: Options = Options {}) -> Fit {
+  trace_path(sample.rows, sample.outcomes, Options { ..options, penalties: [0.1] }).fits[0]
 }
 
 test "the lasso gives a column's whole effect to its first copy" {
   five_minus_first = [3.0, 4.0, 5.0, 0.0, 0.0, 3.0]
-  sample = with_column(each(fahrenheit, five_minus_first))
-  expect fit_text(sample) == "10.3529: 0.4162 -1.0950 -1.4035 0"
+  sample = close_race().with_column(each(fahrenheit, five_minus_first))
+  expect shown(weak_fit(sample)) == "10.3529; 0.4162, -1.0950, -1.4035, 0"
 
   path = trace_path(sample.rows, sample.outcomes)
   expect path.fits.all(fit => fit.coefficients[3] == 0.0)
@@ -31,13 +21,13 @@ test "the lasso gives a column's whole effect to its first copy" {
 }
 
 test "a required copy takes the place of an earlier column" {
-  expect fit_text(with_column(fahrenheit), Options { required: [3] })
-    == "34.3022: 0.4209 0 -1.5741 -0.7179"
+  expect shown(weak_fit(close_race().with_column(fahrenheit), Options { required: [3] }))
+    == "34.3022; 0.4209, 0, -1.5741, -0.7179"
 }
 
 test "an elastic net shares an effect among copies" {
-  expect fit_text(with_column(fahrenheit), Options { lasso_share: 0.5 })
-    == "21.4501: 0.4578 -0.5971 -1.5272 -0.3317"
+  expect shown(weak_fit(close_race().with_column(fahrenheit), Options { lasso_share: 0.5 }))
+    == "21.4501; 0.4578, -0.5971, -1.5272, -0.3317"
 }
 
 test "adding copies of columns, in any units, changes nothing in a lasso path" (seed: u64) {
@@ -89,8 +79,8 @@ test "no lasso fit of a tiny table uses a copy of a required or an earlier colum
 }
 
 test "a fold leaves out a column that's a copy on just the rows that it's fitted to" {
-  plain = samples.close_race()
-  var sample = with_column(fahrenheit)
+  plain = close_race()
+  var sample = close_race().with_column(fahrenheit)
   held_out = each(0..6)
   sample.rows[held_out][3] = 100.0
 
@@ -101,13 +91,13 @@ test "a fold leaves out a column that's a copy on just the rows that it's fitted
 }
 
 test "a conversion that was rounded to a few decimals is an ordinary column" {
-  thirds = with_column([1.333, 0.667, 1.667, 0.0, 1.333, 1.0])
+  thirds = close_race().with_column([1.333, 0.667, 1.667, 0.0, 1.333, 1.0])
   path = trace_path(thirds.rows, thirds.rows.map(row => row[3]))
   expect path.entries[0].column == 3
 }
 
 test "a coarse copy of a required column doesn't make a path of its rounding" {
-  sample = with_column(fahrenheit.map(value => value + 1e12))
+  sample = close_race().with_column(fahrenheit.map(value => value + 1e12))
   expect trace_path(sample.rows, sample.outcomes, Options { required: [0, 1, 2] }).penalties()
     == [0.0]
 }

@@ -1,9 +1,5 @@
 import sparsepath { Options, cross_validate, trace_path }
-import ./samples
-
-fn in_turn(row_count: Size, fold_count: Int) -> List<Int> {
-  List.filled_by(row_count, row => row % fold_count)
-}
+import ./samples { extremes, in_turn }
 
 test "the recommended model finds three real predictors among two hundred" {
   sample = samples.correlated(3, 50, 200, 0.3)
@@ -60,8 +56,6 @@ test "any tiny table gets a recommendation, even with one row to a fold" (
   expect selection.scores.find_where(score => score.error <= best.error + best.standard_error)
     == selection.recommended
 }
-
-const extremes = [0.0, 1.0, -3.0, 1e-150, 1e150, 5e-324, F64.max_value(), -F64.max_value()]
 
 test "extreme numbers give finite results or say that they can't" (picks: [u8; 12]) {
   numbers = picks.map(pick => extremes[pick % 8])

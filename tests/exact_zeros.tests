@@ -1,9 +1,7 @@
 // Checks that a column which the minimum leaves out is exactly zero, and that no other is.
 import random
 import sparsepath { Fit, Options, cross_validate, trace_path }
-import ./samples { Sample, shown }
-
-const thirds = [0, 1, 2, 0, 1, 2]
+import ./samples { Sample, in_turn, shown }
 
 test "a column whose pull just equals the penalty stays out" {
   rows: List<List<F64>> = [
@@ -17,7 +15,7 @@ test "a column whose pull just equals the penalty stays out" {
 
   outcomes = [4.0, -1.0, 1.0, -1.0, 1.0, -2.0]
   options = Options { tolerance: each(1e-9, 1e-6, 1e-13) }
-  selection = cross_validate(rows, outcomes, thirds, options)
+  selection = cross_validate(rows, outcomes, in_turn(6, 3), options)
   expect selection.path.fits.count(fit => fit.coefficients[2] == 0.0) == 100
   expect selection.path.entries.map(entry => entry.column) == [0, 1]
   expect selection.model().predictors() == [0, 1]

@@ -1,7 +1,7 @@
 // Checks that nothing else enters when columns with no penalty explain the outcomes.
 import random
 import sparsepath { Entry, Options, cross_validate, trace_path }
-import ./samples { shown }
+import ./samples { in_turn, shown }
 
 const rows: List<List<F64>> = [
   [1000.0, 1004.0, 2.0],
@@ -12,11 +12,9 @@ const rows: List<List<F64>> = [
   [7000.0, 7006.0, 2.0],
 ]
 
-const thirds = [0, 1, 2, 0, 1, 2]
-
 test "if similar required columns explain the outcomes, the path is just their fit" {
   outcomes = [2004.0, 16005.0, 16009.0, 2008.0, 12009.0, 14006.0]
-  selection = cross_validate(rows, outcomes, thirds, Options { required: [0, 1] })
+  selection = cross_validate(rows, outcomes, in_turn(6, 3), Options { required: [0, 1] })
   expect selection.path.penalties() == [0.0]
   expect shown(selection.model()).ends_with("; 1.0000, 1.0000, 0")
   expect selection.path.entries.map(entry => entry.column) == [0, 1]
@@ -24,7 +22,7 @@ test "if similar required columns explain the outcomes, the path is just their f
 
 test "a column that explains what they leave still enters at once" {
   outcomes = rows.map(row => row.sum())
-  path = cross_validate(rows, outcomes, thirds, Options { required: [0, 1] }).path
+  path = cross_validate(rows, outcomes, in_turn(6, 3), Options { required: [0, 1] }).path
   expect path.fits.size == 100 and path.entries.last() == Entry { column: 2, step: 1 }
 }
 
@@ -93,5 +91,5 @@ test "required columns that separate the outcomes but for ties don't make a fold
   )
   outcomes = [0.0, 1.0, 0.0, 1.0, 0.0, 1.0, 1.0, 0.0, 0.0, 1.0, 1.0]
   options = Options { yes_or_no: true, required: [1, 2], steps: 10 }
-  expect cross_validate(tied, outcomes, List.filled_by(11, row => row % 3), options) succeeds
+  expect cross_validate(tied, outcomes, in_turn(11, 3), options) succeeds
 }

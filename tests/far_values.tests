@@ -58,14 +58,14 @@ test "a second far value, whose row is nearly certain, doesn't loosen the fit" {
 // separates them even with ties.
 fn ordinary(edit rng: random.Rng) -> Sample {
   anchors: List<List<F64>> = [[0.0, 0.0], [9.0, 0.0], [0.0, 9.0]]
-  drawn = List.filled_by(rng.between(6, 20), _ => List.filled_by(2, _ => F64(rng.below(10))))
-  outcomes = drawn.map(row => if rng.float() < 0.2 + 0.07 * row[0] { 1.0 } else { 0.0 })
-  Sample { rows: drawn + anchors + anchors, outcomes: outcomes + [0.0, 0.0, 0.0, 1.0, 1.0, 1.0] }
+  others = List.filled_by(rng.between(6, 20), _ => List.filled_by(2, _ => F64(rng.below(10))))
+  outcomes = others.map(row => if rng.float() < 0.2 + 0.07 * row[0] { 1.0 } else { 0.0 })
+  Sample { rows: others + anchors + anchors, outcomes: outcomes + [0.0, 0.0, 0.0, 1.0, 1.0, 1.0] }
 }
 
 // With no penalty the residuals are uncorrelated with each column. This asks for that in the units
 // of the ordinary values, or of a far one if the fit is unsure of its row.
-fn expect_minimum(sample: Sample, fit: Fit) {
+fn expect_uncorrelated_residuals(sample: Sample, fit: Fit) {
   residuals = List.filled_by(sample.rows.size, at => {
     (row, side) = (sample.rows[at], 2.0 * sample.outcomes[at] - 1.0)
     log_odds = fit.intercept + fit.coefficients[0] * row[0] + fit.coefficients[1] * row[1]
@@ -103,7 +103,11 @@ test "wherever far values are, a fit is the minimum or doesn't converge" (
   }
 
   options = if is_required { Options { required: [0, 1] } } else { Options { penalties: [0.0] } }
-  if fitted(sample, options) is some(fit) { expect_minimum(sample, fit) } else { expect power > 6 }
+  if fitted(sample, options) is some(fit) {
+    expect_uncorrelated_residuals(sample, fit)
+  } else {
+    expect power > 6
+  }
 }
 
 test "a required mark that only yes rows have isn't taken for a far value" (seed: u64) {

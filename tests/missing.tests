@@ -1,51 +1,29 @@
 // Checks `fill_missing` against figures that were worked out elsewhere.
-import sparsepath { Cell, Fit, FitPath, Options, cross_validate, trace_path }
-import ./samples { Sample, relapses }
+import sparsepath { Cell, FitPath, Options, cross_validate, trace_path }
+import ./samples { Sample, first_table, in_turn, listed, relapses, shown }
 
 const gap = F64.nan()
 
-fn with_gaps() -> Sample {
-  rows: List<List<F64>> = [
-    [1.0, 4.0, 0.0],
-    [gap, 1.0, 1.0],
-    [3.0, 5.0, 1.0],
-    [4.0, gap, 0.0],
-    [5.0, 2.0, gap],
-    [6.0, 4.0, 0.0],
-  ]
-
-  Sample { rows, outcomes: [2.1, 5.2, 7.1, 7.8, 10.9, 12.1] }
-}
-
-fn with_columns(columns: [List<F64>]) -> Sample {
-  var sample = with_gaps()
-  for values in columns {
-    for at, value in values { sample.rows[at].push(value) }
-  }
-
+// README.md's first table, with a value missing from each column.
+fn three_gaps() -> Sample {
+  var sample = first_table()
+  (sample.rows[1][0], sample.rows[3][1], sample.rows[4][2]) = (gap, gap, gap)
   sample
 }
 
-fn traced(sample: Sample, options: Options = Options { penalties: [0.1] }) -> FitPath {
+fn filled_path(sample: Sample, options: Options = Options { penalties: [0.1] }) -> FitPath {
   trace_path(sample.rows, sample.outcomes, Options { ..options, fill_missing: true })
 }
 
-// Only an exact zero is shown as 0.
-fn listed(numbers: [F64]) -> Text {
-  numbers.map(number => if number.bits() == 0 { "0" } else { number.to_fixed(4) }).join(", ")
-}
-
-fn shown(fit: Fit) -> Text { "{fit.intercept.to_fixed(4)}; {listed(fit.coefficients)}" }
-
 test "a missing value counts as its column's mean, which the fit remembers" {
-  path = traced(with_gaps())
+  path = filled_path(three_gaps())
   expect listed(path.fits[0].means) == "3.8000, 3.2000, 0.4000"
   expect shown(path.fits[0]) == "-1.9955; 2.0631, 0.5304, -0.0206"
   expect path.entries.map(entry => entry.column) == [0, 1, 2]
 }
 
 test "a prediction fills in missing values, and still refuses an infinity" {
-  fit = traced(with_gaps()).fits[0]
+  fit = filled_path(three_gaps()).fits[0]
   expect fit.predict([gap, 3.0, 1.0]).to_fixed(4) == "7.4149"
   expect fit.predict([2.0, gap, 0.0]).to_fixed(4) == "3.8280"
   expect fit.predict([gap, gap, gap]).to_fixed(4) == "7.5333"
@@ -56,28 +34,27 @@ test "a prediction fills in missing values, and still refuses an infinity" {
 }
 
 test "an elastic net and a required column take the filled values too" {
-  path = traced(with_gaps(), Options { penalties: [0.5], lasso_share: 0.5, required: [2] })
+  path = filled_path(three_gaps(), Options { penalties: [0.5], lasso_share: 0.5, required: [2] })
   expect shown(path.fits[0]) == "0.1835; 1.7650, 0.2656, -0.5179"
 }
 
 test "a column with no known value, or only equal ones, is constant even if it's required" {
-  sample = with_columns([
-    [gap, gap, gap, gap, gap, gap],
-    [gap, gap, 7.0, gap, gap, gap],
-    [0.1, 0.1, gap, 0.1, gap, gap],
-  ])
+  sample = three_gaps()
+    .with_column([gap, gap, gap, gap, gap, gap])
+    .with_column([gap, gap, 7.0, gap, gap, gap])
+    .with_column([0.1, 0.1, gap, 0.1, gap, gap])
 
   options = each(
     Options { penalties: [0.1], required: [3] },
     Options { penalties: [0.1], required: [3, 4, 5] },
   )
-  fit = traced(sample, options).fits[0]
+  fit = filled_path(sample, options).fits[0]
   expect fit.means[3..] == [0.0, 7.0, 0.1]
   expect shown(fit) == "-1.9955; 2.0631, 0.5304, -0.0206, 0, 0, 0"
 }
 
 test "the lasso leaves out a copy that has the same gaps" {
-  fit = traced(with_columns([[33.8, gap, 37.4, 39.2, 41.0, 42.8]])).fits[0]
+  fit = filled_path(three_gaps().with_column([33.8, gap, 37.4, 39.2, 41.0, 42.8])).fits[0]
   expect fit.means[3].to_fixed(4) == "38.8400" and fit.screening[3] == :skipped
   expect shown(fit) == "-1.9955; 2.0631, 0.5304, -0.0206, 0"
 }
@@ -86,19 +63,17 @@ test "a logistic fit fills in its table and the rows that it predicts" {
   var sample = relapses()
   (sample.rows[2][2], sample.rows[5][1]) = (gap, gap)
 
-  fit = traced(sample, Options { penalties: [0.1], yes_or_no: true }).fits[0]
+  fit = filled_path(sample, Options { penalties: [0.1], yes_or_no: true }).fits[0]
   expect shown(fit) == "-1.2019; 0, -0.2166, 0.5320"
   expect fit.predict([5.0, 2.0, gap]).to_fixed(4) == "0.5265"
   expect fit.predict([5.0, gap, 6.0]).to_fixed(4) == "0.7436"
 }
 
 test "a table with no gaps scores the same, but only the option lets its model take one" {
-  var sample = with_gaps()
-  (sample.rows[1][0], sample.rows[3][1], sample.rows[4][2]) = (2.0, 2.0, 1.0)
-
+  sample = first_table()
   fill_missing = each(false, true)
   options = Options { penalties: [2.0, 0.5, 0.1], fill_missing }
-  selection = cross_validate(sample.rows, sample.outcomes, [0, 1, 2, 0, 1, 2], options)
+  selection = cross_validate(sample.rows, sample.outcomes, in_turn(6, 3), options)
   expect listed(selection.scores.map(score => score.error)) == "7.7063, 1.5109, 0.7389"
 
   model = selection.model()
@@ -112,24 +87,24 @@ test "a table with no gaps scores the same, but only the option lets its model t
 }
 
 test "without the option, a missing value is refused" {
-  Sample { rows, outcomes } = with_gaps()
+  Sample { rows, outcomes } = three_gaps()
   expect trace_path(rows, outcomes) fails :value_not_finite(Cell { row: 1, column: 0 })
 }
 
 test "an infinity is refused where it stands, and not at a gap in its column" {
-  var sample = with_gaps()
+  var sample = three_gaps()
   sample.rows[4][0] = each(F64.infinity(), -F64.infinity())
-  expect traced(sample) fails :value_not_finite(Cell { row: 4, column: 0 })
+  expect filled_path(sample) fails :value_not_finite(Cell { row: 4, column: 0 })
 }
 
 test "a missing outcome is refused, and so is a row that's too short" {
-  var sample = with_gaps()
+  var sample = three_gaps()
   sample.outcomes[2] = gap
-  expect traced(sample) fails :outcome_not_finite(2)
+  expect filled_path(sample) fails :outcome_not_finite(2)
 
   sample.outcomes = [0.0, 1.0, gap, 0.0, 1.0, 0.0]
-  expect traced(sample, Options { yes_or_no: true }) fails :not_yes_or_no(2)
+  expect filled_path(sample, Options { yes_or_no: true }) fails :not_yes_or_no(2)
 
   sample.rows[3].truncate(2)
-  expect traced(sample) fails :ragged_row(3)
+  expect filled_path(sample) fails :ragged_row(3)
 }

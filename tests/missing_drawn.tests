@@ -1,11 +1,7 @@
 // Checks the rules of `fill_missing` on drawn tables, and in the folds.
 import random
 import sparsepath { Fit, FitPath, Options, Problem, Selection, cross_validate, trace_path }
-import ./samples { Sample }
-
-fn in_turn(sample: Sample, fold_count: Int) -> List<Int> {
-  List.filled_by(sample.rows.size, row => row % fold_count)
-}
+import ./samples { Sample, extremes, in_turn }
 
 fn without_means(path: FitPath) -> FitPath {
   FitPath { ..path, fits: path.fits.map(fit => Fit { ..fit, means: [] }) }
@@ -18,7 +14,7 @@ fn answer(sample: Sample, options: Options) -> Answer {
   selection = cross_validate(
     sample.rows,
     sample.outcomes,
-    in_turn(sample, 3),
+    in_turn(sample.rows.size, 3),
     options,
   ) catch problem {
     return :refused(problem)
@@ -27,11 +23,9 @@ fn answer(sample: Sample, options: Options) -> Answer {
   :selected(Selection { ..selection, path: without_means(selection.path) })
 }
 
-const extremes = [0.0, 1.0, -3.0, 1e-150, 1e150, 5e-324, F64.max_value(), -F64.max_value()]
-
 // A table that's ordinary, full of ties, or made of extreme numbers. Each of three folds leaves
 // both a yes and a no.
-fn drawn(edit rng: random.Rng) -> (Sample, Options) {
+fn table_and_options(edit rng: random.Rng) -> (Sample, Options) {
   var sample = samples.correlated(rng.next(), rng.between(6, 12), 7, 0.4)
   match rng.below(3) {
     0 => sample.rows = sample.rows.map(row => row.map(_ => F64(rng.between(-1, 1))))
@@ -57,7 +51,7 @@ fn drawn(edit rng: random.Rng) -> (Sample, Options) {
 
 test "a table with no gaps gets exactly the same answer with the option" (seed: u64) {
   var rng = random.new(seed)
-  (sample, options) = drawn(edit rng)
+  (sample, options) = table_and_options(edit rng)
   expect answer(sample, Options { ..options, fill_missing: true }) == answer(sample, options)
 }
 
@@ -69,7 +63,7 @@ test "a table with gaps gets exactly the path and predictions of one that's fill
   seed: u64,
 ) {
   var rng = random.new(seed)
-  (whole, options) = drawn(edit rng)
+  (whole, options) = table_and_options(edit rng)
   sample = whole.with_gaps(rng.next(), rng.between(1, 6))
   filling = Options { ..options, fill_missing: true }
 
@@ -95,13 +89,13 @@ test "a table with gaps gets exactly the path and predictions of one that's fill
 
 test "gaps are never refused, and put no NaN in a result, even if every value is one" (seed: u64) {
   var rng = random.new(seed)
-  (whole, options) = drawn(edit rng)
+  (whole, options) = table_and_options(edit rng)
   sample = whole.with_gaps(rng.next(), rng.between(1, 6))
   filling = Options { ..options, fill_missing: true }
   selection = cross_validate(
     sample.rows,
     sample.outcomes,
-    in_turn(sample, 3),
+    in_turn(sample.rows.size, 3),
     filling,
   ) catch problem {
     is_extreme = whole.rows[0].size == 2
@@ -143,11 +137,11 @@ test "a held-out row has no say in the means that its fold is fitted and scored 
   }
 
   (sample.rows[1][2], sample.rows[3][2]) = (F64.nan(), F64.nan())
-  found = cross_validate(sample.rows, sample.outcomes, in_turn(sample, 3), options)
+  found = cross_validate(sample.rows, sample.outcomes, in_turn(sample.rows.size, 3), options)
 
   // Outside fold 0, column 0 is all zeros, and column 2's known values are 3, 0, 1, 3, 3, 4, 3.
   for edit row in sample.rows { row = filled_by_hand(row, [0.0, 0.0, 17.0 / 7.0]) }
-  expected = cross_validate(sample.rows, sample.outcomes, in_turn(sample, 3), Options {
+  expected = cross_validate(sample.rows, sample.outcomes, in_turn(sample.rows.size, 3), Options {
     ..options,
     fill_missing: false,
   })
@@ -159,6 +153,6 @@ test "a wide table with hardly a complete row still shows its real predictors" {
   set_time_limit(120s)
   sample = samples.correlated(1, 100, 500, 0.3).with_gaps(2, 100)
   options = Options { steps: 30, last_ratio: 0.01, fill_missing: true }
-  selection = cross_validate(sample.rows, sample.outcomes, in_turn(sample, 10), options)
+  selection = cross_validate(sample.rows, sample.outcomes, in_turn(sample.rows.size, 10), options)
   expect selection.path.entries[..3].map(entry => entry.column) == [0, 3, 6]
 }

@@ -1,8 +1,25 @@
-// Tables for the other tests, and a way to show their fits.
+// Tables and folds for the other tests, and a way to show their fits.
 import random
 import sparsepath { Fit }
 
 pub data Sample { rows: List<List<F64>>, outcomes: List<F64> }
+
+// Numbers to draw from, whose squares and sums overflow or underflow.
+pub const extremes = [0.0, 1.0, -3.0, 1e-150, 1e150, 5e-324, F64.max_value(), -F64.max_value()]
+
+// The table of README.md's first example.
+pub fn first_table() -> Sample {
+  rows: List<List<F64>> = [
+    [1.0, 4.0, 0.0],
+    [2.0, 1.0, 1.0],
+    [3.0, 5.0, 1.0],
+    [4.0, 2.0, 0.0],
+    [5.0, 2.0, 1.0],
+    [6.0, 4.0, 0.0],
+  ]
+
+  Sample { rows, outcomes: [2.1, 5.2, 7.1, 7.8, 10.9, 12.1] }
+}
 
 // Each column has its own units, and the given correlation with the one before it. The outcomes
 // depend on columns 0, 3 and 6.
@@ -106,9 +123,22 @@ pub fn Sample.with_gaps(self, seed: u64, one_in: Int) -> Sample {
   Sample { rows, outcomes: @outcomes }
 }
 
-// The intercept and the coefficients. Only an exact zero is shown as 0.
-pub fn shown(fit: Fit) -> Text {
-  coefficients =
-    fit.coefficients.map(value => if value.bits() == 0 { "0" } else { value.to_fixed(4) })
-  "{fit.intercept.to_fixed(4)}; {coefficients.join(", ")}"
+// The same table, with one more column on the right.
+pub fn Sample.with_column(self, values: [F64]) -> Sample {
+  var rows = @rows
+  for at, value in values { rows[at].push(value) }
+  Sample { rows, outcomes: @outcomes }
 }
+
+// Deals the rows into folds 0, 1, 2 and so on, in turn.
+pub fn in_turn(row_count: Size, fold_count: Int) -> List<Int> {
+  List.filled_by(row_count, row => row % fold_count)
+}
+
+// Each number to four decimals. Only an exact zero is shown as 0.
+pub fn listed(numbers: [F64]) -> Text {
+  numbers.map(number => if number.bits() == 0 { "0" } else { number.to_fixed(4) }).join(", ")
+}
+
+// The intercept, and then the coefficients.
+pub fn shown(fit: Fit) -> Text { "{fit.intercept.to_fixed(4)}; {listed(fit.coefficients)}" }

@@ -1,27 +1,19 @@
 // Checks columns whose standard deviation is too small for a normal float.
 import random
 import sparsepath { Options, cross_validate, trace_path }
-import ./samples { shown }
+import ./samples { first_table, in_turn, shown }
 
 fn with_speck(speck: F64) -> List<List<F64>> {
-  [
-    [1.0, 4.0, 0.0, 0.0],
-    [2.0, 1.0, 1.0, 0.0],
-    [3.0, 5.0, 1.0, speck],
-    [4.0, 2.0, 0.0, 0.0],
-    [5.0, 2.0, 1.0, 0.0],
-    [6.0, 4.0, 0.0, 0.0],
-  ]
+  first_table().with_column([0.0, 0.0, speck, 0.0, 0.0, 0.0]).rows
 }
 
-const outcomes = [2.1, 5.2, 7.1, 7.8, 10.9, 12.1]
-const thirds = [0, 1, 2, 0, 1, 2]
+const outcomes = first_table().outcomes
 
 test "a column of tiny values counts as constant" {
   fit = trace_path(with_speck(1e-310), outcomes, Options { penalties: [100.0] }).fits[0]
   expect shown(fit) == "7.5333; 0, 0, 0, 0"
-  expect cross_validate(with_speck(1e-310), outcomes, thirds)
-    == cross_validate(with_speck(0.0), outcomes, thirds)
+  expect cross_validate(with_speck(1e-310), outcomes, in_turn(6, 3))
+    == cross_validate(with_speck(0.0), outcomes, in_turn(6, 3))
 }
 
 test "a required column or outcomes that small are a failure" {
@@ -39,8 +31,8 @@ test "a fold judges that on the rows that it's fitted to" {
   // Without its first row the column is tiny, so that row's fold does as well without the column.
   var rows = with_speck(1e-310), plain = with_speck(0.0)
   (rows[0][3], plain[0][3]) = (1.0, 1.0)
-  expect cross_validate(rows, outcomes, thirds).scores
-    == cross_validate(plain, outcomes, thirds).scores
+  expect cross_validate(rows, outcomes, in_turn(6, 3)).scores
+    == cross_validate(plain, outcomes, in_turn(6, 3)).scores
 }
 
 test "any columns that small give exactly what zeros would" (seed: u64, yes_or_no: Bool) {
@@ -55,7 +47,7 @@ test "any columns that small give exactly what zeros would" (seed: u64, yes_or_n
     }
   }
 
-  folds = thirds[..] + thirds
+  folds = in_turn(12, 3)
   options = Options { yes_or_no, lasso_share: [1.0, 0.5][rng.below(2)], steps: 5 }
   expect cross_validate(tiny, sample.outcomes, folds, options)
     == cross_validate(zeros, sample.outcomes, folds, options)

@@ -1,33 +1,29 @@
 // Checks the cross-validation of yes-or-no outcomes.
 import random
 import sparsepath { Options, Selection, cross_validate, trace_path }
-import ./samples { Sample, relapses, staircase }
+import ./samples { Sample, extremes, in_turn, listed, relapses, staircase }
 
 fn validated(sample: Sample, folds: [Int], options: Options = Options {}) -> Selection {
   cross_validate(sample.rows, sample.outcomes, folds, Options { ..options, yes_or_no: true })
 }
 
-fn shown(numbers: [F64]) -> Text { numbers.map(number => number.to_fixed(4)).join(", ") }
-
-const thirds = [0, 1, 2, 0, 1, 2, 0, 1, 2, 0, 1, 2]
 const five_steps = Options { penalties: [0.5, 0.2, 0.1, 0.05, 0.01] }
 
 test "a held-out row's error is its deviance" {
-  Selection { scores, best, recommended, .. } = validated(relapses(), thirds, five_steps)
-  expect shown(scores.map(score => score.error)) == "1.4293, 1.2977, 1.0311, 0.9032, 1.2001"
-  expect shown(scores.map(score => score.standard_error))
+  Selection { scores, best, recommended, .. } = validated(relapses(), in_turn(12, 3), five_steps)
+  expect listed(scores.map(score => score.error)) == "1.4293, 1.2977, 1.0311, 0.9032, 1.2001"
+  expect listed(scores.map(score => score.standard_error))
     == "0.0215, 0.0392, 0.2127, 0.3991, 0.7727"
   expect best == 3 and recommended == 1
 }
 
 test "scoring by mistakes counts wrong calls, and changes no fit" {
   Selection { path, scores, best, recommended } =
-    validated(relapses(), thirds, Options { ..five_steps, score_by_mistakes: true })
-  expect shown(scores.map(score => score.error)) == "0.5000, 0.4167, 0.2500, 0.1667, 0.2500"
-  expect shown(scores.map(score => score.standard_error))
-    == "0.0000, 0.0833, 0.1443, 0.1667, 0.1443"
+    validated(relapses(), in_turn(12, 3), Options { ..five_steps, score_by_mistakes: true })
+  expect listed(scores.map(score => score.error)) == "0.5000, 0.4167, 0.2500, 0.1667, 0.2500"
+  expect listed(scores.map(score => score.standard_error)) == "0, 0.0833, 0.1443, 0.1667, 0.1443"
   expect best == 3 and recommended == 2
-  expect path == validated(relapses(), thirds, five_steps).path
+  expect path == validated(relapses(), in_turn(12, 3), five_steps).path
 }
 
 // Without fold 1 this is the staircase, and without fold 0 it's separated the other way.
@@ -39,7 +35,7 @@ fn with_outlier() -> (Sample, List<Int>) {
 test "a row that was thought impossible has a limited error" {
   (sample, folds) = with_outlier()
   score = validated(sample, folds, Options { penalties: [0.1] }).scores[0]
-  expect shown(score.fold_errors) == "2.4141, 11.8417" and shown([score.error]) == "5.5566"
+  expect listed(score.fold_errors) == "2.4141, 11.8417" and listed([score.error]) == "5.5566"
 }
 
 test "if only folds are separated, the failure names the lowest" {
@@ -81,7 +77,7 @@ test "bad input is refused, though the table is separated too" {
 }
 
 // A table with shuffled folds of unequal size. Two folds have a yes, and two have a no.
-fn drawn(seed: u64) -> (Sample, List<Int>) {
+fn table_and_folds(seed: u64) -> (Sample, List<Int>) {
   var rng = random.new(seed)
   var sample = samples.correlated(rng.next(), rng.between(8, 20), 7, 0.4).split_at_median()
   fold_count = rng.between(2, 6)
@@ -113,7 +109,7 @@ test "deviances match a plain version, on shuffled folds of unequal size" (
   seed: u64,
   is_lasso: Bool,
 ) {
-  (sample, folds) = drawn(seed)
+  (sample, folds) = table_and_folds(seed)
   options = Options { lasso_share: if is_lasso { 1.0 } else { 0.4 }, penalties: [0.3, 0.05, 1e-4] }
   by_fold = chances(sample, folds, options)
   for step, score in validated(sample, folds, options).scores {
@@ -139,7 +135,7 @@ test "deviances match a plain version, on shuffled folds of unequal size" (
 test "scored by mistakes, the best and recommended steps are those of exact arithmetic" (
   seed: u64,
 ) {
-  (sample, folds) = drawn(seed)
+  (sample, folds) = table_and_folds(seed)
   selection =
     validated(sample, folds, Options { steps: 12, last_ratio: 0.05, score_by_mistakes: true })
   by_fold = chances(sample, folds, Options { penalties: selection.path.penalties() })
@@ -174,19 +170,17 @@ test "scored by mistakes, the best and recommended steps are those of exact arit
 test "ten folds of a wide table need few sweeps, and find the real predictors" {
   set_time_limit(120s)
   sample = samples.correlated(1, 100, 500, 0.3).split_at_median()
-  selection = validated(sample, List.filled_by(100, row => row % 10), Options { max_sweeps: 200 })
+  selection = validated(sample, in_turn(100, 10), Options { max_sweeps: 200 })
   expect selection.scores.size == 100
   expect selection.path.entries[..2].map(entry => entry.column) == [0, 3]
   expect [0, 3].all(column => selection.model().predictors().has(column))
 }
 
-const extremes = [0.0, 1.0, -3.0, 1e-150, 1e150, 5e-324, F64.max_value(), -F64.max_value()]
-
 test "extreme numbers give finite deviances or say that they can't" (picks: [u8; 12]) {
   numbers = picks.map(pick => extremes[pick % 8])
   rows = List.filled_by(6, row => copy numbers[2 * row..2 * row + 2])
   sample = Sample { rows, outcomes: [0.0, 0.0, 0.0, 1.0, 1.0, 1.0] }
-  selection = validated(sample, thirds[..6], Options { steps: 4 }) catch problem {
+  selection = validated(sample, in_turn(6, 3), Options { steps: 4 }) catch problem {
     expect problem == :out_of_range
       or (problem is :separated_in_fold(_)
         and trace_path(rows, sample.outcomes, Options { yes_or_no: true }).penalties() == [0.0])
