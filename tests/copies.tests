@@ -1,7 +1,7 @@
 // Checks that the lasso keeps just one copy of a column.
 import random
 import sparsepath { Fit, Options, cross_validate, trace_path }
-import ./samples { Sample, close_race, shown }
+import ./samples { Sample, close_race, first_table, listed, shown }
 
 // This is column 1 of `close_race()`, in other units.
 const fahrenheit = [39.2, 35.6, 41.0, 32.0, 39.2, 37.4]
@@ -23,6 +23,17 @@ test "the lasso gives a column's whole effect to its first copy" {
 test "a required copy takes the place of an earlier column" {
   expect shown(weak_fit(close_race().with_column(fahrenheit), Options { required: [3] }))
     == "34.3022; 0.4209, 0, -1.5741, -0.7179"
+}
+
+test "two required copies are both kept, and have their column's effect between them" {
+  plain = first_table()
+  sample = plain.with_column(plain.rows.map(row => 32.0 + 1.8 * row[0]))
+  fit = weak_fit(sample, Options { required: [3, 0, 3] })
+  expect fit.screening[0] == :kept and fit.screening[3] == :kept
+
+  effect = fit.coefficients[0] + 1.8 * fit.coefficients[3]
+  expect listed([effect, fit.coefficients[1], fit.coefficients[2]]) == "1.9615, 0, 0.8538"
+  expect fit.predict(sample.rows[0]).to_fixed(4) == "2.2026"
 }
 
 test "an elastic net shares an effect among copies" {

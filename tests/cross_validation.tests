@@ -1,5 +1,5 @@
 import sparsepath { Options, cross_validate, trace_path }
-import ./samples { extremes, in_turn }
+import ./samples { Sample, extremes, first_table, in_turn, listed, shown }
 
 test "the recommended model finds three real predictors among two hundred" {
   sample = samples.correlated(3, 50, 200, 0.3)
@@ -40,6 +40,16 @@ test "a fold's errors are those of a path that never saw its rows" {
       expect selection.scores[step].fold_errors[fold].is_near(total / 5.0, 1e-10)
     }
   }
+}
+
+test "a path of one step is the mean alone, which is both best and recommended" {
+  Sample { rows, outcomes } = first_table()
+  selection = cross_validate(rows, outcomes, in_turn(6, 3), Options { steps: 1 })
+  expect selection.path.fits.map(fit => shown(fit)) == ["7.5333; 0, 0, 0"]
+  expect selection.path.entries.is_empty() and selection.best == 0 and selection.recommended == 0
+
+  [score] = selection.scores else panic("one step")
+  expect listed([score.penalty, score.error, score.standard_error]) == "3.3083, 15.5896, 4.4383"
 }
 
 test "any tiny table gets a recommendation, even with one row to a fold" (

@@ -30,6 +30,13 @@ test "a looser tolerance then gives the fit, and doesn't erase it" {
   expect fit is some(found) and 0.753 <= found.coefficients[0] <= 0.768
 }
 
+test "a far value that goes against the rest decides their fit" {
+  var sample = rising_to(1e4)
+  sample.outcomes[7] = 0.0
+  fit = fitted(sample, Options { required: [0] }) else panic("it converges")
+  expect fit.intercept.to_fixed(4) == "-0.2849" and fit.coefficients[0].to_fixed(7) == "-0.0007537"
+}
+
 test "a code on rows of both outcomes doesn't erase the rest, if a required mark accounts for it" {
   far = each(1e4, 1e8, 1e10, 1e12)
   Sample { rows, outcomes } = rising_to(far)

@@ -69,6 +69,34 @@ test "a logistic fit fills in its table and the rows that it predicts" {
   expect fit.predict([5.0, gap, 6.0]).to_fixed(4) == "0.7436"
 }
 
+test "gaps, a required column and an elastic net work together, with either way of scoring" {
+  var sample = relapses()
+  (sample.rows[2][2], sample.rows[5][1]) = (gap, gap)
+  options = Options {
+    yes_or_no: true,
+    fill_missing: true,
+    lasso_share: 0.5,
+    required: [0],
+    penalties: [0.5, 0.2, 0.05],
+  }
+
+  by_deviance = cross_validate(sample.rows, sample.outcomes, in_turn(12, 3), options)
+  expect listed(by_deviance.scores.map(score => score.error)) == "1.6060, 1.4091, 0.9169"
+
+  counting = Options { ..options, score_by_mistakes: true }
+  by_mistakes = cross_validate(sample.rows, sample.outcomes, in_turn(12, 3), counting)
+  expect listed(by_mistakes.scores.map(score => score.error)) == "0.5833, 0.3333, 0.2500"
+  expect listed(by_mistakes.scores.map(score => score.standard_error)) == "0.0833, 0.0833, 0"
+  expect by_mistakes.best == 2 and by_mistakes.recommended == 2
+  expect shown(by_mistakes.model()) == "-0.8052; -0.0708, -0.3846, 0.7205"
+}
+
+test "a column of gaps and tiny values counts as constant, or fails if it's required" {
+  sample = first_table().with_column([0.0, gap, 1e-310, 0.0, gap, 0.0])
+  expect shown(filled_path(sample).fits[0]) == "0.4578; 1.9024, 0, 0.8341, 0"
+  expect filled_path(sample, Options { penalties: [0.1], required: [3] }) fails :out_of_range
+}
+
 test "a table with no gaps scores the same, but only the option lets its model take one" {
   sample = first_table()
   fill_missing = each(false, true)
