@@ -11,15 +11,16 @@ import ./fitting/fit
 import ./fitting/options as settings
 import ./fitting/path
 import ./fitting/problem
-import ./fitting/screening
 import ./fitting/selection
+import ./fitting/solution
+import ./fitting/solver
 import ./fitting/validation
 
 pub type Options = settings.Options
 pub type FitPath = path.FitPath
 pub type Fit = fit.Fit
 pub type Entry = entries.Entry
-pub type Screening = screening.Screening
+pub type Screening = solution.Screening
 pub type Selection = selection.Selection
 pub type Score = validation.Score
 
@@ -46,7 +47,7 @@ pub fn trace_path(rows: [List<F64>], outcomes: [F64], options: Options = Options
   claim if succeeds { path.has_right_means(result.fits, rows, options) }
   claim if succeeds { path.has_true_order(result, rows, outcomes, options) }
   claim if succeeds { path.are_rechecked(result.fits, rows, outcomes, options) }
-  claim before screening.solve(_, _, _, tolerance, max_sweeps) {
+  claim before solver.solve(_, _, _, tolerance, max_sweeps) {
     identical(tolerance, options.tolerance) and max_sweeps == options.max_sweeps
   }
 
@@ -84,7 +85,7 @@ pub fn cross_validate(
   }
 
   // This covers the folds' fits too.
-  claim before screening.solve(_, _, _, tolerance, max_sweeps) {
+  claim before solver.solve(_, _, _, tolerance, max_sweeps) {
     identical(tolerance, options.tolerance) and max_sweeps == options.max_sweeps
   }
 

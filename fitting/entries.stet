@@ -4,7 +4,8 @@ import ./design { Design }
 import ./fit { Fit, is_converted }
 import ./options { Options }
 import ./ranking { Span, enters_first, rank }
-import ./screening { Solution, solve }
+import ./solution { Solution }
+import ./solver { solve }
 
 // The first step at which a column is in the model. It may leave again later.
 pub data Entry { column: Int, step: Int }

@@ -4,7 +4,7 @@ import ./design { Design, are_finite, are_usable }
 import ./logistic { probability }
 import ./missing { filled }
 import ./problem { Cell, Mismatch, Problem, in_range }
-import ./screening { Screening, Solution }
+import ./solution { Screening, Solution }
 import ./vectors { nonzero_positions }
 
 pub data Fit {

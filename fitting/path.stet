@@ -9,7 +9,10 @@ import ./options { Options, are_falling, are_good_options }
 import ./penalty { Penalty }
 import ./polish { polished, slack_of, slack_reach }
 import ./problem { positive_in_range }
-import ./screening { Solution, is_optimal, skips_copies, solve }
+import ./recheck { is_optimal }
+import ./screening { skips_copies }
+import ./solution { Solution }
+import ./solver { solve }
 import ./vectors { largest_magnitude }
 
 pub data FitPath {

@@ -8,7 +8,9 @@ import ./descent { Search, moves_only }
 import ./design { Design }
 import ./least_squares { Basis }
 import ./logistic
-import ./screening { Solution, candidates, is_accepted, is_optimal, rechecked, residuals_at }
+import ./recheck { is_accepted, is_optimal, recheck }
+import ./screening { candidates }
+import ./solution { Solution, residuals_at }
 import ./vectors { largest_magnitude, length, nonzero_positions }
 
 // A coefficient that's no larger than this, in standardized units, is a suspect.
@@ -186,7 +188,9 @@ fn refitted(design: Design, start: Solution, columns: [Int], tolerance: F64) -> 
   // the next steps from converging.
   ceiling = 1.1 * largest_magnitude(start.coefficients) + 100.0
   if not (largest_magnitude(coefficients) <= ceiling) { return none }
-  rechecked(design, Solution { ..start, intercept, coefficients }, tolerance)
+
+  var found = Solution { ..start, intercept, coefficients }
+  if recheck(design, edit found, tolerance) { found } else { none }
 }
 
 // Takes turns between fitting the basis exactly and balancing all the columns, while that helps.

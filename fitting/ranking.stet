@@ -5,7 +5,9 @@ import ./design { Design }
 import ./options { Options }
 import ./penalty { Penalty }
 import ./problem { Problem }
-import ./screening { Solution, is_optimal, solve }
+import ./recheck { is_optimal }
+import ./solution { Solution }
+import ./solver { solve }
 
 // Entry penalties that are within this factor of each other are a tie.
 const tie_ratio = 1.001

@@ -1,0 +1,88 @@
+// A fit as the solver sees it, in standardized units.
+
+import math
+import ./descent { residuals_of }
+import ./design { Design }
+import ./logistic
+import ./newton
+import ./penalty { Penalty }
+
+// What the screen did with a column, for one fit.
+pub type Screening =
+  | kept      // The descent worked on it.
+  | skipped   // It was screened out or left out as a copy, and the recheck agreed.
+  | recalled  // It was screened out, and the recheck brought it back.
+
+// Each list has an item for each column.
+pub data Solution {
+  penalty: Penalty,
+  intercept: F64,  // The outcome, or its log-odds, where each column is at its mean.
+  coefficients: List<F64>,
+  pulls: List<F64>,
+  screening: List<Screening>,
+  needed_jump: Bool = false,  // Whether the descent was too slow to find it alone.
+} where pulls.size == coefficients.size and screening.size == coefficients.size
+
+pub fn Solution.has_predictor(self, column: Int) -> Bool {
+  0 <= column < @coefficients.size and @coefficients[column] != 0.0
+}
+
+// The model with no predictors, from which a path sets out.
+pub fn Solution.empty(design: Design) -> Solution {
+  zeros = List.filled(design.columns.size, 0.0)
+  mean = design.outcomes.mean
+  intercept = if design.is_yes_or_no { (mean / (1.0 - mean)).ln() } else { mean }
+  Solution {
+    penalty: Penalty { lasso: design.pull_limit(), ridge: 0.0 },
+    intercept,
+    coefficients: zeros,
+    pulls: pulls_at(design, intercept, zeros),
+    screening: List.filled(zeros.size, Screening.kept),
+  }
+}
+
+// A start for a penalty that's halfway between two solutions'. Their average has the predictors of
+// both, and a jump drops those that don't belong, so it often leaves nothing for the descent to do.
+// It's only for numeric outcomes, since a logistic search never reports that it needed a jump.
+pub fn Solution.guess_between(
+  design: Design,
+  strong: Solution,
+  weak: Solution,
+  penalty: Penalty,
+) -> Solution {
+  proved require design.allows(strong.coefficients) and design.allows(weak.coefficients)
+
+  claim design.allows(result.coefficients)
+
+  var coefficients = List.filled_by(design.columns.size, column => {
+    (strong.coefficients[column] + weak.coefficients[column]) / 2.0
+  })
+
+  var residuals = residuals_of(design, coefficients)
+  newton.jump(design, penalty, edit coefficients, edit residuals)
+  intercept = strong.intercept
+  pulls = pulls_at(design, intercept, coefficients)
+  Solution {
+    penalty,
+    intercept,
+    coefficients,
+    pulls,
+    screening: List.filled(pulls.size, Screening.kept),
+  }
+}
+
+pub fn pulls_at(design: Design, intercept: F64, coefficients: [F64]) -> List<F64> {
+  require coefficients.size == design.columns.size
+
+  residuals = residuals_at(design, intercept, coefficients)
+  design.columns.map(column => math.dot(column.values, residuals))
+}
+
+pub fn residuals_at(design: Design, intercept: F64, coefficients: [F64]) -> List<F64> {
+  require coefficients.size == design.columns.size
+
+  claim result.size == design.height()
+
+  if not design.is_yes_or_no { return residuals_of(design, coefficients) }
+  logistic.residuals_at(design, logistic.log_odds_of(design, intercept, coefficients))
+}
