@@ -4,11 +4,9 @@
 // each suspect is put to the test of a fit without it.
 
 import math
-import ./descent { Search, moves_only }
 import ./design { Design }
-import ./least_squares { Basis }
-import ./logistic
-import ./recheck { is_accepted, is_optimal, recheck }
+import ./recheck { is_accepted }
+import ./refit { precision, refitted, same_fit }
 import ./screening { candidates }
 import ./solution { Solution, residuals_at }
 import ./vectors { largest_magnitude, length, nonzero_positions }
@@ -21,15 +19,6 @@ pub const slack_reach = 10.0
 
 // Standardized residuals that are no longer than this may be all the search's own error.
 const nearly_perfect = 1e-3
-
-// Two polished fits are the same if their standardized residuals are no further apart than this.
-const same_fit = 1e-9
-
-// A polished fit aims to miss its conditions by at most this.
-const precision = 1e-14
-
-// A polish starts so near the minimum that, if these aren't enough, rounding is in its way.
-const polish_sweeps = 100
 
 // The same fit, with a zero for each trace. It's unchanged if its predictors were right.
 pub fn without_traces(design: Design, take solution: Solution, tolerance: F64) -> Solution {
@@ -148,74 +137,6 @@ fn size_of(design: Design, solution: Solution, column: Int) -> F64 {
   require 0 <= column < design.columns.size and solution.coefficients.size == design.columns.size
 
   solution.coefficients[column].abs() * (1.0 + solution.penalty.on(design, column).ridge)
-}
-
-// Fits these columns as exactly as it can. Returns none if the result is no use.
-fn refitted(design: Design, start: Solution, columns: [Int], tolerance: F64) -> Solution? {
-  require start.coefficients.size == design.columns.size
-  proved require design.has_columns(columns)
-
-  claim if result is some(found) {
-    is_optimal(design, found.intercept, found.coefficients, found.penalty, tolerance)
-      and moves_only(columns, start.coefficients, found.coefficients)
-      and found.screening == start.screening
-      and identical(found.penalty, start.penalty)
-  }
-
-  var intercept = start.intercept, coefficients = start.coefficients
-  var search = Search {
-    penalty: start.penalty,
-    tolerance: min(tolerance, precision),
-    sweeps_left: polish_sweeps,
-  }
-
-  // Falling short of that aim does no harm, since the recheck decides whether the fit stands.
-  if design.is_yes_or_no {
-    logistic.descend(edit search, design, columns, edit intercept, edit coefficients) catch _ {}
-
-    // Only the descent judges a column with far values, so it does have to finish at `tolerance`.
-    search = Search { ..search, tolerance, sweeps_left: polish_sweeps }
-    logistic.descend(edit search, design, columns, edit intercept, edit coefficients) catch _ {
-      return none
-    }
-  } else {
-    free = columns.filter(column => start.penalty.on(design, column).is_zero())
-    basis = Basis.of(design.columns, free, design.height())
-    descend_without_slack(edit search, design, columns, basis, edit coefficients) catch _ {}
-  }
-
-  // Columns that are all but copies can fit noise with huge coefficients, whose rounding would keep
-  // the next steps from converging.
-  ceiling = 1.1 * largest_magnitude(start.coefficients) + 100.0
-  if not (largest_magnitude(coefficients) <= ceiling) { return none }
-
-  var found = Solution { ..start, intercept, coefficients }
-  if recheck(design, edit found, tolerance) { found } else { none }
-}
-
-// Takes turns between fitting the basis exactly and balancing all the columns, while that helps.
-fn descend_without_slack(
-  edit search: Search,
-  design: Design,
-  columns: [Int],
-  basis: Basis,
-  edit coefficients: [F64],
-) {
-  require coefficients.size == design.columns.size and basis.height == design.height()
-  proved require design.has_columns(columns)
-  proved require every column in basis.chosen { columns.has(column) }
-
-  claim moves_only(columns, old coefficients, coefficients)
-
-  var last_slack = F64.infinity()
-  loop {
-    decreases search.sweeps_left
-
-    slack = basis.refit(design, edit coefficients)
-    search.descend(design, columns, edit coefficients)
-    if slack <= same_fit or slack > 0.9 * last_slack { return }
-    last_slack = slack
-  }
 }
 
 fn distance(design: Design, a: Solution, b: Solution) -> F64 {

@@ -1,7 +1,7 @@
 // A fit as the solver sees it, in standardized units.
 
 import math
-import ./descent { residuals_of }
+import ./descent { Search, moves_only, residuals_of }
 import ./design { Design }
 import ./logistic
 import ./newton
@@ -68,6 +68,38 @@ pub fn Solution.guess_between(
     coefficients,
     pulls,
     screening: List.filled(pulls.size, Screening.kept),
+  }
+}
+
+// Balances these columns, by the descent that suits the outcomes. That leaves the pulls out of
+// date.
+pub fn Solution.descend(
+  edit self,
+  edit search: Search,
+  design: Design,
+  columns: [Int],
+  is_unpenalized: Bool = false,
+) {
+  require @coefficients.size == design.columns.size
+  proved require design.has_columns(columns)
+
+  claim succeeds
+    or fails :not_converged
+    or (design.is_yes_or_no and is_unpenalized and fails :separated)
+  claim moves_only(columns, old @coefficients, @coefficients)
+  claim @screening == old @screening and identical(@penalty, old @penalty)
+
+  if design.is_yes_or_no {
+    logistic.descend(
+      edit search,
+      design,
+      columns,
+      edit @intercept,
+      edit @coefficients,
+      is_unpenalized,
+    )
+  } else {
+    search.descend(design, columns, edit @coefficients)
   }
 }
 

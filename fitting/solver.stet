@@ -10,7 +10,6 @@
 
 import ./descent { Search }
 import ./design { Design }
-import ./logistic
 import ./penalty { Penalty }
 import ./polish { without_traces }
 import ./recheck { is_optimal, recheck }
@@ -51,20 +50,7 @@ pub fn solve(
     invariant skips_copies(design, found.coefficients, found.screening)
     decreases search.sweeps_left
 
-    columns = candidates(found.screening)
-    if design.is_yes_or_no {
-      logistic.descend(
-        edit search,
-        design,
-        columns,
-        edit found.intercept,
-        edit found.coefficients,
-        is_unpenalized,
-      )
-    } else {
-      search.descend(design, columns, edit found.coefficients)
-    }
-
+    found.descend(edit search, design, candidates(found.screening), is_unpenalized)
     found.needed_jump = search.has_jumped
     if recheck(design, edit found, tolerance) { return without_traces(design, found, tolerance) }
 
