@@ -3,17 +3,15 @@
 import ./design { Design, is_good_table }
 import ./entries { Entry, are_solutions_of, entry_order, is_entry_order, is_ranked }
 import ./fit { Fit, intercept_at_zero, is_converted, is_screened_safely }
-import ./logistic { log_odds_of }
 import ./missing { are_means_of }
 import ./options { Options, are_falling, are_good_options }
 import ./penalty { Penalty }
-import ./polish { polished, slack_of, slack_reach }
+import ./polish { without_slack }
 import ./problem { positive_in_range }
 import ./recheck { is_optimal }
 import ./screening { skips_copies }
 import ./solution { Solution }
 import ./solver { solve }
-import ./vectors { largest_magnitude }
 
 pub data FitPath {
   fits: List<Fit>,       // One for each step, from the strongest penalty to the weakest.
@@ -177,41 +175,11 @@ fn required_only(design: Design, options: Options) -> Solution {
   claim if succeeds { design.allows(result.coefficients) }
 
   empty = Solution.empty(design)
-  var solution =
+  found =
     solve(design, empty, empty.penalty, options.tolerance, options.max_sweeps, is_unpenalized: true)
-
-  // A weak pull may come from no more than what the required columns left unfitted.
-  slack = slack_of(design, solution)
-  if slack > options.tolerance and strongest_pull(design, solution) <= slack_reach * slack {
-    exact = polished(design, solution, options.tolerance)
-    if not is_running_off(design, solution, exact) { solution = exact }
-  }
-
-  solution.penalty.lasso = strongest_pull(design, solution)
+  var solution = without_slack(design, found, options.tolerance)
+  solution.penalty.lasso = solution.strongest_pull(design)
   solution
-}
-
-fn strongest_pull(design: Design, solution: Solution) -> F64 {
-  require solution.pulls.size == design.columns.size
-
-  var strongest = 0.0
-  for column, pull in solution.pulls {
-    if not design.is_left_out(column) { strongest = max(strongest, pull.abs()) }
-  }
-
-  strongest
-}
-
-// Columns that separate the outcomes but for ties have no exact fit, so a polish just drives some
-// log-odds further out. That could leave the path only the penalty 0, at which a fold may fail.
-fn is_running_off(design: Design, rough: Solution, exact: Solution) -> Bool {
-  require rough.coefficients.size == design.columns.size
-  require exact.coefficients.size == design.columns.size
-
-  if not design.is_yes_or_no { return false }
-  before = log_odds_of(design, rough.intercept, rough.coefficients)
-  after = log_odds_of(design, exact.intercept, exact.coefficients)
-  largest_magnitude(after) > largest_magnitude(before) + 1.0
 }
 
 fn automatic_penalties(design: Design, first_pull: F64, options: Options) -> List<F64> {

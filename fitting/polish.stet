@@ -1,10 +1,15 @@
 // Takes out of a fit the predictors that only rounding put there. A column whose pull just equals
-// its penalty belongs at zero, but the search can leave it a trace, which passes the recheck. So
-// can the slack that similar columns leave unfitted. No size tells a trace from a small effect, so
-// each suspect is put to the test of a fit without it.
+// its penalty belongs at zero, but the search can stop at a leftover such as 1e-14, which passes
+// the recheck. Leftovers also come from slack, which is what similar columns leave unfitted while
+// each is within tolerance. No size tells a leftover from a small effect, so each suspect is put to
+// the test of a fit without it.
+//
+// Few fits need that. `without_leftovers` decides which do, and `without_slack` decides for the
+// start of a path.
 
 import math
 import ./design { Design }
+import ./logistic { log_odds_of }
 import ./recheck { is_accepted }
 import ./refit { precision, refitted, same_fit }
 import ./screening { candidates }
@@ -12,36 +17,73 @@ import ./solution { Solution, residuals_at }
 import ./vectors { largest_magnitude, length, nonzero_positions }
 
 // A coefficient that's no larger than this, in standardized units, is a suspect.
-const usual_trace = 1e-6
+const usual_leftover = 1e-6
 
 // Other columns can take up a fit's slack, so up to this many times that calls for a polish too.
-pub const slack_reach = 10.0
+const slack_reach = 10.0
 
 // Standardized residuals that are no longer than this may be all the search's own error.
 const nearly_perfect = 1e-3
 
-// The same fit, with a zero for each trace. It's unchanged if its predictors were right.
-pub fn without_traces(design: Design, take solution: Solution, tolerance: F64) -> Solution {
+// A polish that drives the largest log-odds this much further out has no minimum to head for.
+const runaway_log_odds = 1.0
+
+// Polishes a fit that may have leftovers. It's unchanged if its predictors were right.
+pub fn without_leftovers(design: Design, take solution: Solution, tolerance: F64) -> Solution {
   proved require is_accepted(design, solution, tolerance)
 
   claim is_accepted(design, result, tolerance) and identical(result.penalty, old solution.penalty)
 
   predictors = nonzero_positions(solution.coefficients)
-  limit = max(usual_trace, slack_reach * slack_of(design, solution))
+  if not may_have_leftovers(design, solution, predictors) { return solution }
+
+  exact = polished(design, solution, tolerance)
+  if nonzero_positions(exact.coefficients) == predictors { solution } else { exact }
+}
+
+fn may_have_leftovers(design: Design, solution: Solution, predictors: [Int]) -> Bool {
+  require solution.coefficients.size == design.columns.size
+  proved require design.has_columns(predictors)
+
+  limit = max(usual_leftover, slack_reach * slack_of(design, solution))
   has_suspect = predictors.any(column => size_of(design, solution, column) <= limit)
 
   // A perfect fit leaves no pull at all, so similar columns can trade any amount within tolerance.
   may_be_perfect = solution.penalty.is_zero()
     and predictors.size < design.height()
     and unexplained(design, solution) <= nearly_perfect
-  if not (has_suspect or may_be_perfect) { return solution }
-
-  exact = polished(design, solution, tolerance)
-  if nonzero_positions(exact.coefficients) == predictors { solution } else { exact }
+  has_suspect or may_be_perfect
 }
 
-// The same fit, as exact as floats allow, and with a zero for each trace.
-pub fn polished(design: Design, take solution: Solution, tolerance: F64) -> Solution {
+// Polishes the fit of just the required columns, if its strongest pull may come from no more than
+// their slack. That pull sets the automatic penalties.
+pub fn without_slack(design: Design, take start: Solution, tolerance: F64) -> Solution {
+  proved require is_accepted(design, start, tolerance)
+
+  claim is_accepted(design, result, tolerance)
+
+  slack = slack_of(design, start)
+  may_be_slack = slack > tolerance and start.strongest_pull(design) <= slack_reach * slack
+  if not may_be_slack { return start }
+
+  exact = polished(design, start, tolerance)
+  if is_running_off(design, start, exact) { start } else { exact }
+}
+
+// Columns that separate the outcomes but for ties have no exact fit, so a polish just drives some
+// log-odds further out. That could leave the path only the penalty 0, at which a fold may fail.
+fn is_running_off(design: Design, rough: Solution, exact: Solution) -> Bool {
+  require rough.coefficients.size == design.columns.size
+  require exact.coefficients.size == design.columns.size
+
+  if not design.is_yes_or_no { return false }
+  before = log_odds_of(design, rough.intercept, rough.coefficients)
+  after = log_odds_of(design, exact.intercept, exact.coefficients)
+  largest_magnitude(after) > largest_magnitude(before) + runaway_log_odds
+}
+
+// The same fit, as exact as floats allow, and with a zero for each leftover.
+fn polished(design: Design, take solution: Solution, tolerance: F64) -> Solution {
   proved require is_accepted(design, solution, tolerance)
 
   claim is_accepted(design, result, tolerance) and identical(result.penalty, old solution.penalty)
@@ -49,17 +91,17 @@ pub fn polished(design: Design, take solution: Solution, tolerance: F64) -> Solu
   var in_use = columns_to_polish(design, solution)
   var exact = refitted(design, solution, in_use, tolerance) else return solution
 
-  // There can be hundreds of plain traces, so they're tried together.
+  // There can be hundreds of plain leftovers, so they're tried together.
   plain = in_use.filter(column => size_of(design, exact, column) <= same_fit)
   _ = take_out(design, plain, edit in_use, edit exact, tolerance)
 
-  // A large coefficient's rounding can leave a larger trace.
-  limit = usual_trace * max(1.0, largest_magnitude(exact.coefficients))
+  // A large coefficient's rounding can make a larger leftover.
+  limit = usual_leftover * max(1.0, largest_magnitude(exact.coefficients))
   suspects = in_use.filter(column => {
     min(size_of(design, solution, column), size_of(design, exact, column)) <= limit
   })
 
-  // Polishing shrinks traces far below real coefficients, so the first real one ends the search.
+  // A refit shrinks leftovers far below real coefficients, so the first real one ends the search.
   for suspect in suspects.sorted_by(column => size_of(design, exact, column)) {
     if not take_out(design, [suspect], edit in_use, edit exact, tolerance) { break }
   }
@@ -119,7 +161,7 @@ fn take_out(
 
 // How much of the residuals the required columns could still explain. If they're much alike, that
 // can be far more than the pull on any one of them.
-pub fn slack_of(design: Design, solution: Solution) -> F64 {
+fn slack_of(design: Design, solution: Solution) -> F64 {
   require solution.coefficients.size == design.columns.size
 
   basis = design.required_basis else return 0.0
@@ -132,7 +174,7 @@ fn unexplained(design: Design, solution: Solution) -> F64 {
   length(residuals_at(design, solution.intercept, solution.coefficients))
 }
 
-// A strong ridge shrinks real coefficients and traces alike, so this undoes that.
+// A strong ridge shrinks real coefficients and leftovers alike, so this undoes that.
 fn size_of(design: Design, solution: Solution, column: Int) -> F64 {
   require 0 <= column < design.columns.size and solution.coefficients.size == design.columns.size
 

@@ -38,7 +38,7 @@ pub fn refitted(design: Design, start: Solution, columns: [Int], tolerance: F64)
   }
 
   var found = start
-  descend_without_slack(design, columns, min(tolerance, precision), edit found)
+  descend_exactly(design, columns, min(tolerance, precision), edit found)
 
   // The recheck can't judge far values, so here a descent does have to finish, at `tolerance`.
   if design.is_yes_or_no {
@@ -53,7 +53,7 @@ pub fn refitted(design: Design, start: Solution, columns: [Int], tolerance: F64)
 // Takes turns between fitting the unpenalized columns by least squares and balancing all the
 // columns, while that helps. Falling short of the `aim` does no harm, since the recheck decides
 // whether the fit stands.
-fn descend_without_slack(design: Design, columns: [Int], aim: F64, edit solution: Solution) {
+fn descend_exactly(design: Design, columns: [Int], aim: F64, edit solution: Solution) {
   require solution.coefficients.size == design.columns.size
   proved require design.has_columns(columns)
 

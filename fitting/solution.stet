@@ -27,6 +27,18 @@ pub fn Solution.has_predictor(self, column: Int) -> Bool {
   0 <= column < @coefficients.size and @coefficients[column] != 0.0
 }
 
+// The strongest pull on a column that isn't left out as a copy.
+pub fn Solution.strongest_pull(self, design: Design) -> F64 {
+  require @pulls.size == design.columns.size
+
+  var strongest = 0.0
+  for column, pull in @pulls {
+    if not design.is_left_out(column) { strongest = max(strongest, pull.abs()) }
+  }
+
+  strongest
+}
+
 // The model with no predictors, from which a path sets out.
 pub fn Solution.empty(design: Design) -> Solution {
   zeros = List.filled(design.columns.size, 0.0)

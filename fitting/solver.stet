@@ -11,7 +11,7 @@
 import ./descent { Search }
 import ./design { Design }
 import ./penalty { Penalty }
-import ./polish { without_traces }
+import ./polish { without_leftovers }
 import ./recheck { is_optimal, recheck }
 import ./screening { candidates, recall, screen, skips_copies, skips_only_unused }
 import ./solution { Solution }
@@ -52,7 +52,7 @@ pub fn solve(
 
     found.descend(edit search, design, candidates(found.screening), is_unpenalized)
     found.needed_jump = search.has_jumped
-    if recheck(design, edit found, tolerance) { return without_traces(design, found, tolerance) }
+    if recheck(design, edit found, tolerance) { return without_leftovers(design, found, tolerance) }
 
     // If only a left-out copy is unbalanced, its original has to leave room for its drift.
     has_work = recall(design, search, found.coefficients, found.pulls, edit found.screening)
