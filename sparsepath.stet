@@ -8,6 +8,7 @@ must not panic
 
 import ./fitting/entries
 import ./fitting/fit
+import ./fitting/input
 import ./fitting/options as settings
 import ./fitting/path
 import ./fitting/problem
@@ -36,7 +37,7 @@ pub fn trace_path(rows: [List<F64>], outcomes: [F64], options: Options = Options
   claim terminates
 
   // Bad input is refused, and good input can only be too hard for the arithmetic, or separated.
-  spec is_good = path.is_good_input(rows, outcomes, options)
+  spec is_good = input.is_good_input(rows, outcomes, options)
   claim if succeeds or fails :separated { is_good }
   claim if is_good {
     succeeds or fails :not_converged | :out_of_range or (options.yes_or_no and fails :separated)
@@ -65,7 +66,7 @@ pub fn cross_validate(
   claim terminates
 
   // Bad input is refused, and good input can only be too hard for the arithmetic, or separated.
-  spec is_good = path.is_good_input(rows, outcomes, options)
+  spec is_good = input.is_good_input(rows, outcomes, options)
     and validation.are_good_folds(folds, rows.size)
     and if options.yes_or_no { validation.leave_yes_and_no(folds, outcomes) }
   claim if succeeds { is_good }

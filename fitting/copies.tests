@@ -1,8 +1,9 @@
 import random
 import ./design { Design }
+import ./options { Options }
 
 fn lasso_design(rows: [List<F64>], required: [Int] = []) -> Design {
-  Design.new(rows, rows.map(_ => 0.0), required, is_lasso: true)
+  Design.new(rows, rows.map(_ => 0.0), Options { required })
 }
 
 fn left_out(design: Design) -> List<Bool> { design.drifts.map(drift => drift is not none) }

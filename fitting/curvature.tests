@@ -1,4 +1,5 @@
 import random
+import ./options { Options }
 
 // Multiplies the solution by the matrix, and expects to get the right-hand side back.
 fn expect_solves(curvature: Curvature, design: Design, penalty: Penalty, active: [Int]) {
@@ -19,7 +20,7 @@ test "either form solves the system, whichever penalized columns are removed" {
   (width, by_rows) = each((6, false), (12, true))
   rows = List.filled_by(6, _ => List.filled_by(width, _ => rng.normal()))
   required: List<Int> = if each(false, true) { [1, 4] } else { [] }
-  var design = Design.new(rows, List.filled(6, 0.0), required)
+  var design = Design.new(rows, List.filled(6, 0.0), Options { required })
   var penalty = Penalty { lasso: 0.1, ridge: each(2.0, 1e-3) }
   var active = List.filled_by(width, column => column)
   if each(false, true) {

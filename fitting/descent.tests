@@ -1,6 +1,9 @@
+import ./options { Options }
+
 // The two columns are uncorrelated, and their correlations with the outcomes are 0.8 and -0.6.
 fn uncorrelated(required: [Int]) -> Design {
-  Design.new([[1.0, 1.0], [1.0, -1.0], [-1.0, 1.0], [-1.0, -1.0]], [1.0, 7.0, -7.0, -1.0], required)
+  rows: List<List<F64>> = [[1.0, 1.0], [1.0, -1.0], [-1.0, 1.0], [-1.0, -1.0]]
+  Design.new(rows, [1.0, 7.0, -7.0, -1.0], Options { required })
 }
 
 fn descended(design: Design, penalty: Penalty, candidates: [Int], sweeps: Int = 1000) -> [F64; 2] {
@@ -30,7 +33,8 @@ test "only the candidates move" {
 }
 
 test "with no penalty, correlated columns reach the least-squares fit" {
-  design = Design.new([[1.0, 2.0], [2.0, 1.0], [3.0, 4.0], [4.0, 3.0]], [2.0, 1.0, 4.0, 3.0], [])
+  rows: List<List<F64>> = [[1.0, 2.0], [2.0, 1.0], [3.0, 4.0], [4.0, 3.0]]
+  design = Design.new(rows, [2.0, 1.0, 4.0, 3.0], Options {})
   free = Penalty { lasso: 0.0, ridge: 0.0 }
   found = descended(design, free, [0, 1])
   expect found[0].is_near(0.0, 1e-10) and found[1].is_near(1.0, 1e-10)
@@ -41,11 +45,11 @@ test "weighting a row is the same as repeating it, however small the weights are
   rows: List<List<F64>> = [[1.0, 2.0], [2.0, 1.0], [3.0, 4.0], [4.0, 3.0], [9.0, 0.0]]
   (outcomes, counts) = ([2.0, 1.0, 7.0, 3.0, 5.0], [1, 3, 2, 1, 0])
   picks = List.filled_by(5, row => List.filled(counts[row], row)).flat_map(same => same)
-  repeated = Design.new(picks.map(row => rows[row]), picks.map(row => outcomes[row]), [])
+  repeated = Design.new(picks.map(row => rows[row]), picks.map(row => outcomes[row]), Options {})
   free = Penalty { lasso: 0.0, ridge: 0.0 }
   expected = descended(repeated, free, [0, 1])
 
-  (design, unit) = (Design.new(rows, outcomes, []), each(1.0, 1e-20))
+  (design, unit) = (Design.new(rows, outcomes, Options {}), each(1.0, 1e-20))
   (start, weights) = ([0.3, -2.0], counts.map(count => unit * F64(count)))
   residuals = residuals_of(design, start)
   pulls = List.filled_by(5, row => weights[row] * residuals[row])

@@ -1,10 +1,12 @@
-// Checks the caller's table, and puts it in the form that the solver works on.
+// Puts the caller's table in the form that the solver works on.
 
 import math
 import ./copies { find_copies, is_redundant }
+import ./input { is_good_table }
 import ./least_squares { Basis }
 import ./missing { are_means_of, column_means, filled }
-import ./problem { Cell, Mismatch, Problem, in_range }
+import ./options { Options }
+import ./problem { in_range }
 import ./vectors { Centered, centered, subtract_multiple }
 
 // Numbers whose standard deviation is at most this share of their size differ only by rounding, as
@@ -77,88 +79,43 @@ pub spec fn Design.allows(self, coefficients: [F64]) -> Bool {
   }
 }
 
-// The table is a rectangle of usable values, with a finite outcome for each row, and it has each
-// required column. Yes-or-no outcomes are ones and zeros, with some of each.
-pub spec fn is_good_table(
-  rows: [List<F64>],
-  outcomes: [F64],
-  required: [Int],
-  is_yes_or_no: Bool,
-  fills_missing: Bool,
-) -> Bool {
-  rows.size > 0
-    and outcomes.size == rows.size
-    and every row in rows { row.size == rows[0].size and are_usable(row, fills_missing) }
-    and are_finite(outcomes)
-    and every column in required { 0 <= column < rows[0].size }
-    and if is_yes_or_no { are_yes_and_no(outcomes) }
-}
+pub fn Design.new(rows: [List<F64>], outcomes: [F64], options: Options) -> Design {
+  proved require is_good_table(rows, outcomes, options)
 
-spec fn are_yes_and_no(outcomes: [F64]) -> Bool {
-  every outcome in outcomes { outcome == 1.0 or outcome == 0.0 }
-    and any outcome in outcomes { outcome == 1.0 }
-    and any outcome in outcomes { outcome == 0.0 }
-}
-
-pub spec fn are_finite(numbers: [F64]) -> Bool {
-  every number in numbers { number.is_finite() }
-}
-
-// Each value is finite, or is missing and will be filled in.
-pub spec fn are_usable(row: [F64], fills_missing: Bool) -> Bool {
-  every value in row { value.is_finite() or (fills_missing and value.is_nan()) }
-}
-
-pub fn Design.new(
-  rows: [List<F64>],
-  outcomes: [F64],
-  required: [Int],
-  is_lasso: Bool = false,
-  is_yes_or_no: Bool = false,
-  fills_missing: Bool = false,
-) -> Design {
+  claim succeeds or fails :out_of_range
   claim if succeeds {
-    is_good_table(rows, outcomes, required, is_yes_or_no, fills_missing)
-  }
-
-  claim if is_good_table(rows, outcomes, required, is_yes_or_no, fills_missing) {
-    succeeds or fails :out_of_range
+    result.columns.size == rows[0].size and result.is_yes_or_no == options.yes_or_no
   }
 
   claim if succeeds {
-    result.columns.size == rows[0].size and result.is_yes_or_no == is_yes_or_no
+    every column, is_required in result.is_required { is_required == options.required.has(column) }
   }
 
-  claim if succeeds {
-    every column, is_required in result.is_required { is_required == required.has(column) }
-  }
-
-  claim if succeeds and not is_lasso {
+  claim if succeeds and options.lasso_share != 1.0 {
     every drift in result.drifts { drift is none }
   }
 
   claim if succeeds {
-    if fills_missing { are_means_of(result.means, rows) } else { result.means.is_empty() }
+    if options.fill_missing { are_means_of(result.means, rows) } else { result.means.is_empty() }
   }
 
   claim if succeeds {
     every column, standardized in result.columns {
-      is_column_of(standardized, rows, column, result.means, required.has(column))
+      is_column_of(standardized, rows, column, result.means, options.required.has(column))
     }
   }
 
-  check_table(rows, outcomes, required, is_yes_or_no, fills_missing)
   width = rows[0].size
-  means = if fills_missing { column_means(rows, width) } else { List<F64>() }
-  columns = standardized_columns(rows, width, means, required)
-  is_required = List.filled_by(width, column => required.has(column))
-  required_basis: Basis? = if required.is_empty() {
+  means = if options.fill_missing { column_means(rows, width) } else { List<F64>() }
+  columns = standardized_columns(rows, width, means, options.required)
+  is_required = List.filled_by(width, column => options.required.has(column))
+  required_basis: Basis? = if options.required.is_empty() {
     none
   } else {
-    Basis.of(columns, required, rows.size)
+    Basis.of(columns, options.required, rows.size)
   }
 
-  drifts = if is_lasso {
+  drifts = if options.lasso_share == 1.0 {
     find_copies(columns, is_required, rows.size)
   } else {
     List<F64?>.filled(width, none)
@@ -168,7 +125,7 @@ pub fn Design.new(
     columns,
     is_required,
     outcomes: standardize(outcomes),
-    is_yes_or_no,
+    is_yes_or_no: options.yes_or_no,
     drifts,
     means,
     required_basis,
@@ -216,62 +173,6 @@ pub fn Design.weighted(
 
 pub spec fn Design.has_columns(self, columns: [Int]) -> Bool {
   every column in columns { 0 <= column < @columns.size }
-}
-
-pub fn check_table(
-  rows: [List<F64>],
-  outcomes: [F64],
-  required: [Int],
-  is_yes_or_no: Bool,
-  fills_missing: Bool,
-) {
-  claim succeeds == is_good_table(rows, outcomes, required, is_yes_or_no, fills_missing)
-
-  width = checked_width(rows, fills_missing)
-  check_outcomes(outcomes, rows.size, is_yes_or_no)
-  for column in required {
-    if not (0 <= column < width) { fail Problem.no_such_column(column) }
-  }
-}
-
-fn checked_width(rows: [List<F64>], fills_missing: Bool) -> Size {
-  claim succeeds
-    == (rows.size > 0
-      and every row in rows { row.size == rows[0].size and are_usable(row, fills_missing) })
-  claim if succeeds { result == rows[0].size }
-
-  first = rows.first() else fail Problem.no_rows
-  for row, values in rows {
-    if values.size != first.size { fail Problem.ragged_row(row) }
-    if values.find_where(value => not is_usable(value, fills_missing)) is some(column) {
-      fail Problem.value_not_finite(Cell { row, column })
-    }
-  }
-
-  first.size
-}
-
-fn is_usable(value: F64, fills_missing: Bool) -> Bool {
-  value.is_finite() or (fills_missing and value.is_nan())
-}
-
-fn check_outcomes(outcomes: [F64], row_count: Size, is_yes_or_no: Bool) {
-  if outcomes.size != row_count {
-    fail Problem.outcome_count(Mismatch { expected: row_count, found: outcomes.size })
-  }
-
-  if is_yes_or_no {
-    if outcomes.find_where(outcome => outcome != 1.0 and outcome != 0.0) is some(row) {
-      fail Problem.not_yes_or_no(row)
-    }
-
-    if not outcomes.any(outcome => outcome == 1.0) { fail Problem.lacks_yes }
-    if not outcomes.any(outcome => outcome == 0.0) { fail Problem.lacks_no }
-  }
-
-  if outcomes.find_where(outcome => not outcome.is_finite()) is some(row) {
-    fail Problem.outcome_not_finite(row)
-  }
 }
 
 // The column was standardized from its known values as they are, with its mean for the others.

@@ -1,6 +1,7 @@
 // One fitted model, in the caller's own units.
 
-import ./design { Design, are_finite, are_usable }
+import ./design { Design }
+import ./input { are_finite, are_usable }
 import ./logistic { probability }
 import ./missing { filled }
 import ./problem { Cell, Mismatch, Problem, in_range }

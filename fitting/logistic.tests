@@ -1,10 +1,12 @@
+import ./options { Options }
+
 // A yes is three times as likely as a no where the first column is 1, and a third as likely where
 // it's -1. The second column says nothing more.
 fn two_groups() -> Design {
   rows: List<List<F64>> =
     List.filled_by(16, row => [if row < 8 { 1.0 } else { -1.0 }, F64(row % 2)])
   outcomes = List.filled_by(16, row => if row < 6 or row >= 14 { 1.0 } else { 0.0 })
-  Design.new(rows, outcomes, [], is_yes_or_no: true)
+  Design.new(rows, outcomes, Options { yes_or_no: true })
 }
 
 // Returns the log-odds of the first row and of the last.

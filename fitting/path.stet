@@ -1,10 +1,11 @@
 // Chooses the penalties, and fits them in turn, each starting from the one before.
 
-import ./design { Design, is_good_table }
+import ./design { Design }
 import ./entries { Entry, are_solutions_of, entry_order, is_entry_order, is_ranked }
 import ./fit { Fit, intercept_at_zero, is_converted, is_screened_safely }
+import ./input { check_input, is_good_input, is_good_table }
 import ./missing { are_means_of }
-import ./options { Options, are_falling, are_good_options }
+import ./options { Options, are_falling }
 import ./penalty { Penalty }
 import ./polish { without_slack }
 import ./problem { positive_in_range }
@@ -50,14 +51,8 @@ pub spec fn are_rechecked(
 ) -> Bool {
   opaque
 
-  Design.new(
-    rows,
-    outcomes,
-    options.required,
-    options.lasso_share == 1.0,
-    options.yes_or_no,
-    options.fill_missing,
-  ) returns design
+  is_good_table(rows, outcomes, options)
+    and Design.new(rows, outcomes, options) returns design
     and every fit in fits { is_rechecked(fit, design, options) }
     and every fit in fits { skips_copies(design, fit.coefficients, fit.screening) }
 }
@@ -85,11 +80,6 @@ pub spec fn has_true_order(
   trace_fits(rows, outcomes, options) returns traced
     and identical(path.fits, traced.fits)
     and is_ranked(path.entries, traced.design, options, traced.solutions)
-}
-
-pub spec fn is_good_input(rows: [List<F64>], outcomes: [F64], options: Options) -> Bool {
-  is_good_table(rows, outcomes, options.required, options.yes_or_no, options.fill_missing)
-    and are_good_options(options)
 }
 
 pub fn trace_path(rows: [List<F64>], outcomes: [F64], options: Options) -> FitPath {
@@ -132,15 +122,8 @@ pub fn trace_fits(rows: [List<F64>], outcomes: [F64], options: Options) -> Trace
   claim if succeeds { has_right_means(result.fits, rows, options) }
   claim if succeeds { are_rechecked(result.fits, rows, outcomes, options) }
 
-  options.validate()
-  design = Design.new(
-    rows,
-    outcomes,
-    options.required,
-    options.lasso_share == 1.0,
-    options.yes_or_no,
-    options.fill_missing,
-  )
+  check_input(rows, outcomes, options)
+  design = Design.new(rows, outcomes, options)
 
   start = required_only(design, options)
   penalties = options.penalties else automatic_penalties(design, start.penalty.lasso, options)

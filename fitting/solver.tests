@@ -1,8 +1,10 @@
+import ./options { Options }
+
 // The outcomes are column 0 minus column 1. Column 1 is uncorrelated with them, so it only becomes
 // useful once column 0 is in the model. Column 2 is never useful.
 fn with_hidden_column(required: [Int]) -> Design {
   rows: List<List<F64>> = [[2.0, 1.0, 1.0], [0.0, -1.0, -1.0], [0.0, 1.0, -1.0], [-2.0, -1.0, 1.0]]
-  Design.new(rows, [1.0, 1.0, -1.0, -1.0], required)
+  Design.new(rows, [1.0, 1.0, -1.0, -1.0], Options { required })
 }
 
 // Solves from a start whose penalty is so near that the screen skips columns 1 and 2.

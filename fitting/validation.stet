@@ -1,10 +1,10 @@
 // Scores each penalty on rows that its models weren't fitted on.
 
 import math
-import ./design { check_table }
 import ./fit { Fit }
+import ./input { check_input, is_good_input }
 import ./options { Options, are_falling }
-import ./path { is_good_input, trace_fits }
+import ./path { trace_fits }
 import ./problem { Mismatch, Problem, in_range, positive_in_range }
 
 // For scoring, what happened is never less likely than this, so that one row can't outweigh the
@@ -113,8 +113,7 @@ pub fn check_yes_or_no_input(rows: [List<F64>], outcomes: [F64], folds: [Int], o
       and are_good_folds(folds, rows.size)
       and leave_yes_and_no(folds, outcomes))
 
-  options.validate()
-  check_table(rows, outcomes, options.required, options.yes_or_no, options.fill_missing)
+  check_input(rows, outcomes, options)
   for label in fold_labels(folds, rows.size) {
     if not (has_outside(folds, outcomes, label, 1.0) and has_outside(folds, outcomes, label, 0.0)) {
       fail Problem.one_sided_fold(label)
