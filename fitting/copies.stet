@@ -1,7 +1,7 @@
 // Finds the columns that repeat another in other units, which the lasso leaves out.
 
 import math
-import ./design { Standardized }
+import ./standardizing { Standardized }
 import ./vectors { largest_magnitude }
 
 // A column that varies only in its last digits is nearly all rounding. Without this limit, it would

@@ -3,8 +3,9 @@
 
 import math
 import ./cholesky { Cholesky }
-import ./design { Design, Standardized }
+import ./design { Design }
 import ./penalty { Penalty }
+import ./standardizing { Standardized }
 import ./vectors { largest_magnitude, subtract_multiple }
 
 // This keeps the system solvable when columns depend on each other. It shortens a step slightly,

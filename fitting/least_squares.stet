@@ -4,7 +4,8 @@
 
 import math
 import ./descent { moves_only, residuals_of }
-import ./design { Design, Standardized }
+import ./design { Design }
+import ./standardizing { Standardized }
 import ./vectors { length, subtract_multiple }
 
 // A column that adds less than this to the ones before it adds too little to have a pull.
