@@ -31,15 +31,15 @@ pub fn first_miss(
   residuals: [F64],
   coefficients: [F64],
 ) -> Miss? {
-  require coefficients.size == design.columns.size and residuals.size == design.height()
+  require coefficients.size == design.width() and residuals.size == design.height()
   proved require design.has_columns(candidates)
 
   // The usual condition is strict enough for all but the weakest penalties.
   weak = candidates.filter(column => {
-    penalty_share * search.penalty.on(design, column).lasso < search.tolerance
+    penalty_share * search.penalty.on(design.regression, column).lasso < search.tolerance
   })
 
-  bulks = weak.map(column => Bulk.of(design.columns[column].values, residuals))
+  bulks = weak.map(column => Bulk.of(design.regression.columns[column].values, residuals))
 
   // Far rows that are still in doubt can pass a bulk's pull on to any column that marks them.
   var shared = F64.infinity()
@@ -54,9 +54,9 @@ pub fn first_miss(
     if room >= search.tolerance { continue }
 
     // Measuring from the bulk keeps the intercept's miss from drowning its pull.
-    (values, center) = (design.columns[column].values, bulks[at]?.center else 0.0)
+    (values, center) = (design.regression.columns[column].values, bulks[at]?.center else 0.0)
     terms = List.filled_by(values.size, row => (values[row] - center) * residuals[row])
-    (pull, penalty) = (math.sum(terms), search.penalty.on(design, column))
+    (pull, penalty) = (math.sum(terms), search.penalty.on(design.regression, column))
     allowed =
       room + penalty_share * penalty.lasso + rounding_share * math.sum_of(terms, term => term.abs())
     if not penalty.is_balanced(coefficients[column], pull, allowed) {

@@ -1,7 +1,8 @@
 // Finds the columns that repeat another in other units, which the lasso leaves out.
 
 import math
-import ./standardizing { Standardized }
+import ./regression { Column, Regression }
+import ./standardizing { Scale }
 import ./vectors { largest_magnitude }
 
 // A column that varies only in its last digits is nearly all rounding. Without this limit, it would
@@ -10,62 +11,59 @@ const coarsest_rounding = 1e-3
 
 // How far rounding may have moved the standardized values. A conversion rounds each number in
 // proportion to its size and not the spread, and the standardizing rounds once for each row.
-fn rounding(column: Standardized) -> F64 {
-  relative_size = (column.mean / column.spread).hypot(1.0)
-  min((16.0 * relative_size + F64(column.values.size)) * F64.epsilon(), coarsest_rounding)
+fn rounding(scale: Scale, height: Size) -> F64 {
+  relative_size = (scale.mean / scale.spread).hypot(1.0)
+  min((16.0 * relative_size + F64(height)) * F64.epsilon(), coarsest_rounding)
 }
 
 // Standardizing takes out a multiple and a constant, and leaves just a sign.
-fn are_copies(a: Standardized, b: Standardized) -> Bool {
-  require a.values.size == b.values.size
+fn are_copies(regression: Regression, scales: [Scale], column: Int, other: Int) -> Bool {
+  require scales.size == regression.width()
+  require 0 <= column < scales.size and 0 <= other < scales.size
 
-  sign = 1.0.copysign(math.dot(a.values, b.values))
-  distance = math.sum_of_pairs(a.values, b.values, (x, y) => (x - sign * y).powi(2)).sqrt()
-  distance <= rounding(a) + rounding(b)
+  (a, b) = (regression.columns[column].values, regression.columns[other].values)
+  sign = 1.0.copysign(math.dot(a, b))
+  distance = math.sum_of_pairs(a, b, (x, y) => (x - sign * y).powi(2)).sqrt()
+  distance <= rounding(scales[column], a.size) + rounding(scales[other], b.size)
 }
 
 // Of two copies, whether the first is left out for the sake of the other.
-fn gives_way(is_required: [Bool], column: Int, other: Int) -> Bool {
-  require 0 <= column < is_required.size and 0 <= other < is_required.size
+fn gives_way(columns: [Column], column: Int, other: Int) -> Bool {
+  require 0 <= column < columns.size and 0 <= other < columns.size
 
-  not is_required[column] and (is_required[other] or other < column)
+  not columns[column].is_required and (columns[other].is_required or other < column)
 }
 
 // The column isn't required, and it's a copy of one that is, or of a lower-numbered one.
-pub spec fn is_redundant(columns: [Standardized], is_required: [Bool], column: Int) -> Bool {
-  if not (0 <= column < columns.size and is_required.size == columns.size) { return false }
+pub spec fn is_redundant(regression: Regression, scales: [Scale], column: Int) -> Bool {
+  if not (0 <= column < regression.width() and scales.size == regression.width()) { return false }
 
-  not is_required[column] and any other, original in columns {
-    (is_required[other] or other < column)
-      and original.values.size == columns[column].values.size
-      and are_copies(columns[column], original)
+  not regression.columns[column].is_required and any other, original in regression.columns {
+    (original.is_required or other < column) and are_copies(regression, scales, column, other)
   }
 }
 
 // Returns a drift for each column that's left out, and none for the others. That's how far rounding
 // may have moved it from a column that stays, which it may copy by way of others that don't.
-pub fn find_copies(columns: [Standardized], is_required: [Bool], height: Size) -> List<F64?> {
-  require is_required.size == columns.size
-  proved require every column in columns { column.values.size == height }
+pub fn find_copies(regression: Regression, scales: [Scale]) -> List<F64?> {
+  require scales.size == regression.width()
 
-  claim result.size == columns.size
-  claim every column, drift in result {
-    drift is none or is_redundant(columns, is_required, column)
-  }
+  claim result.size == regression.width()
+  claim every column, drift in result { drift is none or is_redundant(regression, scales, column) }
 
-  marks = marks_of(columns, height)
+  marks = marks_of(regression, scales)
   sorted = marks.sorted_by(mark => mark.extent)
   coarsest = largest_magnitude(marks.map(mark => mark.rounding))
 
-  var drifts = List<F64?>.filled(columns.size, none)
+  var drifts = List<F64?>.filled(regression.width(), none)
   for column, mark in marks {
     reach = mark.rounding + coarsest
     for other in sorted[sorted.partition_point(lower => lower.extent < mark.extent - reach)..] {
       if other.extent > mark.extent + reach { break }
       if (other.extent - mark.extent).abs() > mark.rounding + other.rounding { continue }
-      if not gives_way(is_required, column, other.column) { continue }
+      if not gives_way(regression.columns, column, other.column) { continue }
 
-      if are_copies(columns[column], columns[other.column]) {
+      if are_copies(regression, scales, column, other.column) {
         drifts[column] = mark.rounding + other.rounding + (drifts[other.column] else 0.0)
         break
       }
@@ -79,15 +77,16 @@ pub fn find_copies(columns: [Standardized], is_required: [Bool], height: Size) -
 // are, whatever their signs, so only columns with near extents have to be compared.
 data Mark { column: Int, extent: F64, rounding: F64 }
 
-fn marks_of(columns: [Standardized], height: Size) -> List<Mark> {
-  proved require every column in columns { column.values.size == height }
+fn marks_of(regression: Regression, scales: [Scale]) -> List<Mark> {
+  require scales.size == regression.width()
 
-  claim result.size == columns.size and every mark in result { 0 <= mark.column < columns.size }
+  claim result.size == scales.size and every mark in result { 0 <= mark.column < scales.size }
 
+  height = regression.height()
   direction = List.filled_by(height, row => F64(row).powi(2).sin() / F64(height).sqrt())
-  List.filled_by(columns.size, column => Mark {
+  List.filled_by(scales.size, column => Mark {
     column,
-    extent: math.dot(columns[column].values, direction).abs(),
-    rounding: rounding(columns[column]),
+    extent: math.dot(regression.columns[column].values, direction).abs(),
+    rounding: rounding(scales[column], height),
   })
 }

@@ -22,8 +22,8 @@ test "the search finds what comparing every pair does, even at the edge of round
   design = lasso_design(rows, List.filled_by(rng.below(3), _ => rng.below(22)))
   all = List.filled_by(22, column => column)
   expect left_out(design) == all.map(column => all.any(other => {
-    gives_way(design.is_required, column, other)
-      and are_copies(design.columns[column], design.columns[other])
+    gives_way(design.regression.columns, column, other)
+      and are_copies(design.regression, design.scales, column, other)
   }))
 }
 

@@ -1,4 +1,6 @@
+import ./design { Design }
 import ./options { Options }
+import ./weighted { Weighted }
 
 // The two columns are uncorrelated, and their correlations with the outcomes are 0.8 and -0.6.
 fn uncorrelated(required: [Int]) -> Design {
@@ -8,7 +10,7 @@ fn uncorrelated(required: [Int]) -> Design {
 
 fn descended(design: Design, penalty: Penalty, candidates: [Int], sweeps: Int = 1000) -> [F64; 2] {
   var search = Search { penalty, tolerance: 1e-12, sweeps_left: sweeps }, coefficients = [0.0, 0.0]
-  search.descend(design, candidates, edit coefficients)
+  search.descend(design.regression, candidates, edit coefficients)
   coefficients
 }
 
@@ -51,15 +53,16 @@ test "weighting a row is the same as repeating it, however small the weights are
 
   (design, unit) = (Design.new(rows, outcomes, Options {}), each(1.0, 1e-20))
   (start, weights) = ([0.3, -2.0], counts.map(count => unit * F64(count)))
-  residuals = residuals_of(design, start)
+  residuals = design.regression.residuals(start)
   pulls = List.filled_by(5, row => weights[row] * residuals[row])
   var search = Search { penalty: free, tolerance: 1e-12 * unit, sweeps_left: 10 }
   var found = copy start
-  search.descend(design.weighted([0, 1], weights, pulls, start), [0, 1], edit found)
+  weighted = Weighted.of(design.regression, [0, 1], weights, pulls, start)
+  search.descend(weighted.regression, [0, 1], edit found)
   for column in 0..2 {
-    slope = found[column] * design.outcomes.spread / design.columns[column].spread
+    slope = found[column] * design.outcome_scale.spread / design.scales[column].spread
     expect slope.is_near(
-      expected[column] * repeated.outcomes.spread / repeated.columns[column].spread,
+      expected[column] * repeated.outcome_scale.spread / repeated.scales[column].spread,
       1e-10,
     )
   }

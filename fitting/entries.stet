@@ -62,10 +62,10 @@ spec fn may_precede(
   second: Int,
 ) -> Bool {
   if not (0 <= step < solutions.size - 1 and design.has_columns([first, second])) { return false }
-  if design.is_required[second] { return design.is_required[first] and first < second }
+  if design.is_required(second) { return design.is_required(first) and first < second }
 
   span = Span { design, options, start: solutions[step], end: solutions[step + 1] }
-  design.is_required[first] or enters_first(span, first, second)
+  design.is_required(first) or enters_first(span, first, second)
 }
 
 // `solutions` has the one that the path started from, and then one for each fit.
@@ -79,13 +79,13 @@ pub fn entry_order(
   proved require are_solutions_of(design, solutions, fits)
 
   claim succeeds or fails :not_converged
-  claim if succeeds { is_entry_order(result, fits, design.columns.size) }
+  claim if succeeds { is_entry_order(result, fits, design.width()) }
   claim if succeeds { is_ranked(result, design, options, solutions) }
   claim before solve(_, _, _, tolerance, max_sweeps) {
     identical(tolerance, options.tolerance) and max_sweeps == options.max_sweeps
   }
 
-  first_steps = List.filled_by(design.columns.size, column => first_step(fits, column))
+  first_steps = List.filled_by(design.width(), column => first_step(fits, column))
   var entries = List<Entry>()
   for step in 0..fits.size {
     invariant every entry in entries {
@@ -135,7 +135,7 @@ fn entries_at(
   first_steps: [Int],
   step: Int,
 ) -> List<Entry> {
-  require first_steps.size == design.columns.size and 0 <= step < solutions.size - 1
+  require first_steps.size == design.width() and 0 <= step < solutions.size - 1
   proved require every solution in solutions { design.allows(solution.coefficients) }
   proved require every column, first in first_steps {
     if first == step { solutions[step + 1].has_predictor(column) }
@@ -166,11 +166,11 @@ fn entries_at(
     }
 
     invariant every other in required {
-      0 <= other < column and design.is_required[other] and first_steps[other] == step
+      0 <= other < column and design.is_required(other) and first_steps[other] == step
     }
 
     invariant every other in others {
-      0 <= other < column and not design.is_required[other] and first_steps[other] == step
+      0 <= other < column and not design.is_required(other) and first_steps[other] == step
     }
 
     invariant every j, later in required {
@@ -178,7 +178,7 @@ fn entries_at(
     }
 
     if first != step { continue }
-    if design.is_required[column] { required.push(column) } else { others.push(column) }
+    if design.is_required(column) { required.push(column) } else { others.push(column) }
   }
 
   columns = required + rank(design, options, solutions[step], solutions[step + 1], others)

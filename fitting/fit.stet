@@ -18,7 +18,7 @@ pub data Fit {
 }
 
 internal fn Fit.of(design: Design, solution: Solution, penalty: F64) -> Fit {
-  require solution.coefficients.size == design.columns.size
+  require solution.coefficients.size == design.width()
 
   claim succeeds or fails :out_of_range
   claim if succeeds {
@@ -39,7 +39,7 @@ internal fn Fit.of(design: Design, solution: Solution, penalty: F64) -> Fit {
   for column, standardized in solution.coefficients {
     if standardized == 0.0 { continue }
 
-    coefficient = standardized * (design.outcomes.spread / design.columns[column].spread)
+    coefficient = standardized * (design.outcome_scale.spread / design.scales[column].spread)
     coefficients[column] = in_range(coefficient)
   }
 
@@ -57,11 +57,11 @@ internal fn Fit.of(design: Design, solution: Solution, penalty: F64) -> Fit {
 
 // Moves an intercept from where each column is at its mean to where each is zero.
 pub fn intercept_at_zero(design: Design, at_means: F64, coefficients: [F64]) -> F64 {
-  require coefficients.size == design.columns.size
+  require coefficients.size == design.width()
 
   var intercept = at_means
   for column, coefficient in coefficients {
-    if coefficient != 0.0 { intercept -= coefficient * design.columns[column].mean }
+    if coefficient != 0.0 { intercept -= coefficient * design.scales[column].mean }
   }
 
   intercept
@@ -70,13 +70,13 @@ pub fn intercept_at_zero(design: Design, at_means: F64, coefficients: [F64]) -> 
 // Each coefficient is just rescaled. That neither adds a predictor nor loses one, and a zero is
 // never -0.
 pub spec fn is_converted(design: Design, standardized: [F64], converted: [F64]) -> Bool {
-  standardized.size == design.columns.size
+  standardized.size == design.width()
     and converted.size == standardized.size
     and every column in 0..converted.size {
       if standardized[column] == 0.0 {
         identical(converted[column], 0.0)
       } else {
-        scale = design.outcomes.spread / design.columns[column].spread
+        scale = design.outcome_scale.spread / design.scales[column].spread
         converted[column] != 0.0 and identical(converted[column], standardized[column] * scale)
       }
     }

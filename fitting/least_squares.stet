@@ -3,9 +3,8 @@
 // as exactly as the rest, which a jump can't, since its matrix has only half the digits.
 
 import math
-import ./descent { moves_only, residuals_of }
-import ./design { Design }
-import ./standardizing { Standardized }
+import ./descent { moves_only }
+import ./regression { Regression }
 import ./vectors { length, subtract_multiple }
 
 // A column that adds less than this to the ones before it adds too little to have a pull.
@@ -25,19 +24,19 @@ pub type Basis {
     direction.values.size == @height and direction.recipe.size == @chosen.size
   }
 
-pub fn Basis.of(columns: [Standardized], chosen: [Int], height: Size) -> Basis {
-  proved require every column in columns { column.values.size == height }
-  proved require every column in chosen { 0 <= column < columns.size }
+pub fn Basis.of(regression: Regression, chosen: [Int]) -> Basis {
+  proved require regression.has_columns(chosen)
 
-  claim result.chosen == chosen and result.height == height
+  claim result.chosen == chosen and result.height == regression.height()
 
+  height = regression.height()
   var directions = List<Direction>()
   for at, column in chosen {
     invariant every earlier in directions {
       earlier.values.size == height and earlier.recipe.size == chosen.size
     }
 
-    var values = columns[column].values
+    var values = regression.columns[column].values
     var recipe = List.filled_by(chosen.size, other => if other == at { 1.0 } else { 0.0 })
 
     // The second pass removes the first one's rounding.
@@ -68,13 +67,13 @@ pub fn Basis.amounts_in(self, residuals: [F64]) -> List<F64> {
 }
 
 // Fits the chosen columns to what the others leave, and returns how far that moved the residuals.
-pub fn Basis.refit(self, design: Design, edit coefficients: [F64]) -> F64 {
-  require coefficients.size == design.columns.size and @height == design.height()
-  proved require design.has_columns(@chosen)
+pub fn Basis.refit(self, regression: Regression, edit coefficients: [F64]) -> F64 {
+  require coefficients.size == regression.width() and @height == regression.height()
+  proved require regression.has_columns(@chosen)
 
   claim moves_only(@chosen, old coefficients, coefficients)
 
-  amounts = @amounts_in(residuals_of(design, coefficients))
+  amounts = @amounts_in(regression.residuals(coefficients))
   for index, direction in @directions {
     for at, column in @chosen {
       coefficients[column] += amounts[index] * direction.recipe[at]

@@ -9,6 +9,7 @@ import ./design { Design }
 import ./penalty { Miss, Penalty }
 import ./problem { Problem }
 import ./vectors { subtract_multiple }
+import ./weighted { Weighted }
 
 // A row whose probability is near 0 or 1 has almost no weight. If a column only varies in such
 // rows, its step could be endless, and set by rounding alone. So a row weighs at least this share
@@ -35,7 +36,7 @@ pub fn descend(
   edit coefficients: [F64],
   is_unpenalized: Bool = false,
 ) {
-  require coefficients.size == design.columns.size
+  require coefficients.size == design.width()
   proved require design.has_columns(candidates)
 
   claim succeeds or fails :not_converged or (is_unpenalized and fails :separated)
@@ -65,7 +66,7 @@ fn separates(design: Design, log_odds: [F64]) -> Bool {
   require log_odds.size == design.height()
 
   var lowest_yes = F64.infinity(), highest_no = -F64.infinity()
-  for row, outcome in design.outcomes.values {
+  for row, outcome in design.regression.outcomes {
     if outcome > 0.0 {
       lowest_yes = min(lowest_yes, log_odds[row])
     } else {
@@ -84,15 +85,15 @@ fn worst_miss(
   log_odds: [F64],
   coefficients: [F64],
 ) -> Miss? {
-  require coefficients.size == design.columns.size and log_odds.size == design.height()
+  require coefficients.size == design.width() and log_odds.size == design.height()
   proved require design.has_columns(candidates)
 
   residuals = residuals_at(design, log_odds)
   var worst: F64? = none
   if not (intercept_miss(residuals) <= search.tolerance) { worst = intercept_miss(residuals) }
   for column in candidates {
-    penalty = search.penalty.on(design, column)
-    pull = math.dot(design.columns[column].values, residuals)
+    penalty = search.penalty.on(design.regression, column)
+    pull = math.dot(design.regression.columns[column].values, residuals)
     if penalty.is_balanced(coefficients[column], pull, search.tolerance) { continue }
     worst = max(worst else 0.0, penalty.miss(coefficients[column], pull))
   }
@@ -115,7 +116,7 @@ fn newton_step(
   coefficients: [F64],
   imbalance: F64,
 ) -> Step {
-  require coefficients.size == design.columns.size and log_odds.size == design.height()
+  require coefficients.size == design.width() and log_odds.size == design.height()
   proved require design.has_columns(candidates)
 
   claim succeeds or fails :not_converged
@@ -124,21 +125,21 @@ fn newton_step(
 
   residuals = residuals_at(design, log_odds)
   weights = residuals.map(residual => {
-    wrong = residual.abs() * scale(design)
+    wrong = residual.abs() * outcome_length(design)
     max(wrong * (1.0 - wrong), least_weight * imbalance)
   })
 
   var found = candidates.map(column => coefficients[column])
-  local = design.weighted(candidates, weights, residuals, found)
-  search.descend(local, List.filled_by(found.size, at => at), edit found)
+  weighted = Weighted.of(design.regression, candidates, weights, residuals, found)
+  search.descend(weighted.regression, List.filled_by(found.size, at => at), edit found)
 
   var changes = List.filled(coefficients.size, 0.0), shift = math.sum(residuals) / math.sum(weights)
   for at, column in candidates {
     changes[column] = found[at] - coefficients[column]
-    shift -= changes[column] * local.columns[at].mean
+    shift -= changes[column] * weighted.means[at]
   }
 
-  Step { intercept: shift * scale(design), coefficients: changes }
+  Step { intercept: shift * outcome_length(design), coefficients: changes }
 }
 
 // A whole step can overshoot, so it's halved until it doesn't make the objective worse.
@@ -149,7 +150,7 @@ fn safe_share(
   coefficients: [F64],
   step: Step,
 ) -> F64 {
-  require coefficients.size == design.columns.size and log_odds.size == design.height()
+  require coefficients.size == design.width() and log_odds.size == design.height()
   require step.coefficients.size == coefficients.size
 
   claim succeeds or fails :not_converged
@@ -169,33 +170,38 @@ fn safe_share(
 
 // README.md's objective, divided by the outcomes' variance.
 fn objective(design: Design, penalty: Penalty, log_odds: [F64], coefficients: [F64]) -> F64 {
-  require coefficients.size == design.columns.size and log_odds.size == design.height()
+  require coefficients.size == design.width() and log_odds.size == design.height()
 
-  loss = math.sum_of_pairs(design.outcomes.values, log_odds, (outcome, for_yes) => {
+  loss = math.sum_of_pairs(design.regression.outcomes, log_odds, (outcome, for_yes) => {
     against = -outcome.sign() * for_yes
     max(against, 0.0) + (-against.abs()).exp().log1p()
   })
 
-  var total = loss / scale(design).powi(2)
+  var total = loss / outcome_length(design).powi(2)
   for column, coefficient in coefficients {
-    if coefficient != 0.0 { total += penalty.on(design, column).cost(coefficient) }
+    if coefficient != 0.0 {
+      total += penalty.on(design.regression, column).cost(coefficient)
+    }
   }
 
   total
 }
 
 // The length of the centered outcomes, before they were standardized.
-fn scale(design: Design) -> F64 { design.outcomes.spread * F64(design.height()).sqrt() }
+fn outcome_length(design: Design) -> F64 {
+  design.outcome_scale.spread * F64(design.height()).sqrt()
+}
 
 pub fn log_odds_of(design: Design, intercept: F64, coefficients: [F64]) -> List<F64> {
-  require coefficients.size == design.columns.size
+  require coefficients.size == design.width()
 
   claim result.size == design.height()
 
   var log_odds = List.filled(design.height(), intercept)
   for column, coefficient in coefficients {
     if coefficient == 0.0 { continue }
-    subtract_multiple(edit log_odds, -coefficient * scale(design), design.columns[column].values)
+    values = design.regression.columns[column].values
+    subtract_multiple(edit log_odds, -coefficient * outcome_length(design), values)
   }
 
   log_odds
@@ -207,10 +213,10 @@ pub fn residuals_at(design: Design, log_odds: [F64]) -> List<F64> {
 
   claim result.size == design.height()
 
-  length = scale(design)
+  length = outcome_length(design)
   List.filled_by(log_odds.size, row => {
     // A yes is above the outcomes' mean, and a no is below it.
-    side = design.outcomes.values[row].sign()
+    side = design.regression.outcomes[row].sign()
     side * probability(-side * log_odds[row]) / length
   })
 }

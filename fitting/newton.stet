@@ -3,14 +3,19 @@
 
 import math
 import ./curvature { Curvature }
-import ./design { Design }
 import ./penalty { Penalty }
+import ./regression { Regression }
 import ./vectors { nonzero_positions, subtract_multiple }
 
 // Moves the coefficients that aren't zero to their joint minimum. One that reaches zero on the way
 // stays there, and the rest go on without it.
-pub fn jump(design: Design, penalty: Penalty, edit coefficients: [F64], edit residuals: [F64]) {
-  require coefficients.size == design.columns.size and residuals.size == design.height()
+pub fn jump(
+  regression: Regression,
+  penalty: Penalty,
+  edit coefficients: [F64],
+  edit residuals: [F64],
+) {
+  require coefficients.size == regression.width() and residuals.size == regression.height()
 
   claim every column in 0..coefficients.size {
     if (old coefficients)[column] == 0.0 { coefficients[column] == 0.0 }
@@ -19,57 +24,57 @@ pub fn jump(design: Design, penalty: Penalty, edit coefficients: [F64], edit res
   var active = nonzero_positions(coefficients)
 
   // If rounding defeats the solve, the jump ends there, and the descent carries on by itself.
-  var curvature = Curvature.of(design, penalty, active) else return
+  var curvature = Curvature.of(regression, penalty, active) else return
   loop {
     invariant every column in active { (old coefficients)[column] != 0.0 }
     decreases active.size
 
-    rates = downhill(design, penalty, active, coefficients, residuals)
-    direction = curvature.solve(design, active, rates) else return
+    rates = downhill(regression, penalty, active, coefficients, residuals)
+    direction = curvature.solve(regression, active, rates) else return
 
-    crossing = first_crossing(design, active, coefficients, direction)
+    crossing = first_crossing(regression, active, coefficients, direction)
     distance = crossing?.distance else 1.0
     for at, column in active {
       coefficients[column] += distance * direction[at]
-      subtract_multiple(edit residuals, distance * direction[at], design.columns[column].values)
+      subtract_multiple(edit residuals, distance * direction[at], regression.columns[column].values)
     }
 
     stopped = crossing?.position else return
     coefficients[active[stopped]] = 0.0
-    curvature = curvature.without(design, active, stopped) else return
+    curvature = curvature.without(regression, active, stopped) else return
     _ = active.remove(stopped)
   }
 }
 
 // About how many sweeps take as long as one jump. A sweep visits every candidate, and a jump only
 // the active ones, with an unknown for each of those or for each row, whichever are fewer.
-pub fn cost_in_sweeps(design: Design, active_count: Size, candidate_count: Size) -> i128 {
+pub fn cost_in_sweeps(regression: Regression, active_count: Size, candidate_count: Size) -> i128 {
   require active_count <= candidate_count
 
   // However wide the table is, a slow descent soon gets its jump.
-  claim result <= 2 + design.height()
+  claim result <= 2 + regression.height()
 
-  unknowns = i128(min(active_count, design.height()))
+  unknowns = i128(min(active_count, regression.height()))
   2 + unknowns * active_count / (3 * candidate_count + 1)
 }
 
 // How fast the objective falls as each active coefficient grows.
 fn downhill(
-  design: Design,
+  regression: Regression,
   penalty: Penalty,
   active: [Int],
   coefficients: [F64],
   residuals: [F64],
 ) -> List<F64> {
-  require coefficients.size == design.columns.size and residuals.size == design.height()
-  proved require design.has_columns(active)
+  require coefficients.size == regression.width() and residuals.size == regression.height()
+  proved require regression.has_columns(active)
 
   claim result.size == active.size
 
   var rates = List<F64>()
   for column in active {
-    pull = math.dot(design.columns[column].values, residuals)
-    rates.push(pull - penalty.on(design, column).slope(coefficients[column]))
+    pull = math.dot(regression.columns[column].values, residuals)
+    rates.push(pull - penalty.on(regression, column).slope(coefficients[column]))
   }
 
   rates
@@ -79,19 +84,20 @@ fn downhill(
 data Crossing { position: Int, distance: F64 }
 
 fn first_crossing(
-  design: Design,
+  regression: Regression,
   active: [Int],
   coefficients: [F64],
   direction: [F64],
 ) -> Crossing? {
-  require coefficients.size == design.columns.size and direction.size == active.size
-  proved require design.has_columns(active)
+  require coefficients.size == regression.width() and direction.size == active.size
+  proved require regression.has_columns(active)
 
   claim if result is some(crossing) { 0 <= crossing.position < active.size }
 
   var first: Crossing? = none
   for position, column in active {
-    if design.is_required[column] { continue }  // With no penalty, its sign doesn't matter.
+    // With no penalty, its sign doesn't matter.
+    if regression.columns[column].is_required { continue }
 
     distance = -coefficients[column] / direction[position]
     if 0.0 <= distance <= (first?.distance else 1.0) { first = Crossing { position, distance } }

@@ -109,7 +109,7 @@ pub fn trace_fits(rows: [List<F64>], outcomes: [F64], options: Options) -> Trace
     succeeds or fails :not_converged | :out_of_range or (options.yes_or_no and fails :separated)
   }
 
-  claim if succeeds { result.design.columns.size == rows[0].size }
+  claim if succeeds { result.design.width() == rows[0].size }
   claim if succeeds {
     are_solutions_of(result.design, result.solutions, result.fits)
   }
@@ -172,7 +172,7 @@ fn automatic_penalties(design: Design, first_pull: F64, options: Options) -> Lis
   // If no column would ever enter, every penalty gives the same fit.
   if first_pull <= options.tolerance { return [0.0] }
 
-  first = first_pull * design.outcomes.spread / options.lasso_share
+  first = first_pull * design.outcome_scale.spread / options.lasso_share
   var penalties: List<F64> = [positive_in_range(first)]
   for step in 1..options.steps {
     penalty = positive_in_range(first * options.last_ratio.pow(F64(step) / F64(options.steps - 1)))
@@ -186,7 +186,7 @@ fn automatic_penalties(design: Design, first_pull: F64, options: Options) -> Lis
 
 fn standardized_penalty(design: Design, penalty: F64, lasso_share: F64) -> Penalty {
   Penalty {
-    lasso: penalty * lasso_share / design.outcomes.spread,
+    lasso: penalty * lasso_share / design.outcome_scale.spread,
     ridge: penalty * (1.0 - lasso_share) / design.ridge_unit(),
   }
 }

@@ -1,14 +1,14 @@
 // The elastic-net penalty on one coefficient, in standardized units.
 
-import ./design { Design }
+import ./regression { Regression }
 
 // A coefficient b costs lasso * |b| + ridge * b^2 / 2.
 pub data Penalty { lasso: F64, ridge: F64 }
 
-pub fn Penalty.on(self, design: Design, column: Int) -> Penalty {
-  require 0 <= column < design.columns.size
+pub fn Penalty.on(self, regression: Regression, column: Int) -> Penalty {
+  require 0 <= column < regression.width()
 
-  if design.is_required[column] { Penalty { lasso: 0.0, ridge: 0.0 } } else { self }
+  if regression.columns[column].is_required { Penalty { lasso: 0.0, ridge: 0.0 } } else { self }
 }
 
 pub fn Penalty.is_zero(self) -> Bool { @lasso == 0.0 and @ridge == 0.0 }

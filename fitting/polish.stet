@@ -42,7 +42,7 @@ pub fn without_leftovers(design: Design, take solution: Solution, tolerance: F64
 }
 
 fn may_have_leftovers(design: Design, solution: Solution, predictors: [Int]) -> Bool {
-  require solution.coefficients.size == design.columns.size
+  require solution.coefficients.size == design.width()
   proved require design.has_columns(predictors)
 
   limit = max(usual_leftover, slack_reach * slack_of(design, solution))
@@ -73,8 +73,8 @@ pub fn without_slack(design: Design, take start: Solution, tolerance: F64) -> So
 // Columns that separate the outcomes but for ties have no exact fit, so a polish just drives some
 // log-odds further out. That could leave the path only the penalty 0, at which a fold may fail.
 fn is_running_off(design: Design, rough: Solution, exact: Solution) -> Bool {
-  require rough.coefficients.size == design.columns.size
-  require exact.coefficients.size == design.columns.size
+  require rough.coefficients.size == design.width()
+  require exact.coefficients.size == design.width()
 
   if not design.is_yes_or_no { return false }
   before = log_odds_of(design, rough.intercept, rough.coefficients)
@@ -112,7 +112,7 @@ fn polished(design: Design, take solution: Solution, tolerance: F64) -> Solution
 // The predictors and the required columns. With no penalty any other may be wanted too, if there's
 // something left to explain, and there aren't so many that they could explain anything.
 fn columns_to_polish(design: Design, solution: Solution) -> List<Int> {
-  require solution.coefficients.size == design.columns.size
+  require solution.coefficients.size == design.width()
 
   claim are_kept(solution, result)
 
@@ -121,7 +121,7 @@ fn columns_to_polish(design: Design, solution: Solution) -> List<Int> {
     and kept.size < design.height()
     and unexplained(design, solution)
       > max(same_fit, precision * largest_magnitude(solution.coefficients))
-  kept.filter(column => wants_all or design.is_required[column] or solution.has_predictor(column))
+  kept.filter(column => wants_all or design.is_required(column) or solution.has_predictor(column))
 }
 
 spec fn are_kept(solution: Solution, columns: [Int]) -> Bool {
@@ -145,7 +145,7 @@ fn take_out(
 
   others = in_use.filter(column => not suspects.has(column))
   if suspects.any(column => exact.has_predictor(column)) {
-    coefficients = List.filled_by(design.columns.size, column => {
+    coefficients = List.filled_by(design.width(), column => {
       if suspects.has(column) { 0.0 } else { exact.coefficients[column] }
     })
 
@@ -162,27 +162,27 @@ fn take_out(
 // How much of the residuals the required columns could still explain. If they're much alike, that
 // can be far more than the pull on any one of them.
 fn slack_of(design: Design, solution: Solution) -> F64 {
-  require solution.coefficients.size == design.columns.size
+  require solution.coefficients.size == design.width()
 
   basis = design.required_basis else return 0.0
   length(basis.amounts_in(residuals_at(design, solution.intercept, solution.coefficients)))
 }
 
 fn unexplained(design: Design, solution: Solution) -> F64 {
-  require solution.coefficients.size == design.columns.size
+  require solution.coefficients.size == design.width()
 
   length(residuals_at(design, solution.intercept, solution.coefficients))
 }
 
 // A strong ridge shrinks real coefficients and leftovers alike, so this undoes that.
 fn size_of(design: Design, solution: Solution, column: Int) -> F64 {
-  require 0 <= column < design.columns.size and solution.coefficients.size == design.columns.size
+  require 0 <= column < design.width() and solution.coefficients.size == design.width()
 
-  solution.coefficients[column].abs() * (1.0 + solution.penalty.on(design, column).ridge)
+  solution.coefficients[column].abs() * (1.0 + solution.penalty.on(design.regression, column).ridge)
 }
 
 fn distance(design: Design, a: Solution, b: Solution) -> F64 {
-  require a.coefficients.size == design.columns.size and b.coefficients.size == design.columns.size
+  require a.coefficients.size == design.width() and b.coefficients.size == design.width()
 
   math
     .sum_of_pairs(

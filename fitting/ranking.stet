@@ -188,7 +188,8 @@ fn solve_halfway(
 }
 
 fn with_ridge(design: Design, lasso: F64, lasso_share: F64) -> Penalty {
-  ridge = lasso * (1.0 - lasso_share) / lasso_share * (design.outcomes.spread / design.ridge_unit())
+  ridge =
+    lasso * (1.0 - lasso_share) / lasso_share * (design.outcome_scale.spread / design.ridge_unit())
 
   // A ridge that's too large for a float gives the same order as the largest that isn't.
   Penalty { lasso, ridge: min(ridge, F64.max_value()) }

@@ -22,10 +22,10 @@ pub spec fn is_optimal(
   penalty: Penalty,
   tolerance: F64,
 ) -> Bool {
-  coefficients.size == design.columns.size
+  coefficients.size == design.width()
     and is_intercept_balanced(design, intercept, coefficients, tolerance)
     and every column in 0..coefficients.size {
-      penalty.on(design, column).is_balanced(
+      penalty.on(design.regression, column).is_balanced(
         coefficients[column],
         pulls_at(design, intercept, coefficients)[column],
         tolerance_for(design, column, tolerance),
@@ -35,7 +35,7 @@ pub spec fn is_optimal(
 
 // Brings the solution's pulls up to date, and returns whether it's optimal.
 pub fn recheck(design: Design, edit solution: Solution, tolerance: F64) -> Bool {
-  require solution.coefficients.size == design.columns.size
+  require solution.coefficients.size == design.width()
 
   claim identical(solution, Solution { ..old solution, pulls: solution.pulls })
   claim result
@@ -56,7 +56,7 @@ fn is_intercept_balanced(
   coefficients: [F64],
   tolerance: F64,
 ) -> Bool {
-  require coefficients.size == design.columns.size
+  require coefficients.size == design.width()
 
   not design.is_yes_or_no
     or logistic.intercept_miss(residuals_at(design, intercept, coefficients)) <= tolerance
@@ -69,16 +69,16 @@ fn are_columns_balanced(
   coefficients: [F64],
   pulls: [F64],
 ) -> Bool {
-  require coefficients.size == design.columns.size and pulls.size == coefficients.size
+  require coefficients.size == design.width() and pulls.size == coefficients.size
 
   claim result == every column in 0..coefficients.size {
-    penalty.on(design, column)
+    penalty.on(design.regression, column)
       .is_balanced(coefficients[column], pulls[column], tolerance_for(design, column, tolerance))
   }
 
   for column, coefficient in coefficients {
     allowed = tolerance_for(design, column, tolerance)
-    if not penalty.on(design, column).is_balanced(coefficient, pulls[column], allowed) {
+    if not penalty.on(design.regression, column).is_balanced(coefficient, pulls[column], allowed) {
       return false
     }
   }
@@ -89,7 +89,7 @@ fn are_columns_balanced(
 // A left-out copy's pull differs from its original's by up to its drift, and nothing can mend that.
 // So it gets more room if its drift would take up over half of the tolerance.
 fn tolerance_for(design: Design, column: Int, tolerance: F64) -> F64 {
-  require 0 <= column < design.columns.size
+  require 0 <= column < design.width()
 
   drift = design.drifts[column] else return tolerance
   max(tolerance, 2.0 * drift)

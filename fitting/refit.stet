@@ -27,7 +27,7 @@ const growth_margin = 100.0
 
 // Returns none if the result is no use.
 pub fn refitted(design: Design, start: Solution, columns: [Int], tolerance: F64) -> Solution? {
-  require start.coefficients.size == design.columns.size
+  require start.coefficients.size == design.width()
   proved require design.has_columns(columns)
 
   claim if result is some(found) {
@@ -54,7 +54,7 @@ pub fn refitted(design: Design, start: Solution, columns: [Int], tolerance: F64)
 // columns, while that helps. Falling short of the `aim` does no harm, since the recheck decides
 // whether the fit stands.
 fn descend_exactly(design: Design, columns: [Int], aim: F64, edit solution: Solution) {
-  require solution.coefficients.size == design.columns.size
+  require solution.coefficients.size == design.width()
   proved require design.has_columns(columns)
 
   claim moves_only(columns, old solution.coefficients, solution.coefficients)
@@ -68,7 +68,7 @@ fn descend_exactly(design: Design, columns: [Int], aim: F64, edit solution: Solu
     decreases search.sweeps_left
 
     slack = if unpenalized is some(basis) {
-      basis.refit(design, edit solution.coefficients)
+      basis.refit(design.regression, edit solution.coefficients)
     } else {
       0.0
     }
@@ -88,8 +88,8 @@ fn unpenalized_basis(design: Design, penalty: Penalty, columns: [Int]) -> Basis?
   }
 
   if design.is_yes_or_no { return none }
-  unpenalized = columns.filter(column => penalty.on(design, column).is_zero())
-  Basis.of(design.columns, unpenalized, design.height())
+  unpenalized = columns.filter(column => penalty.on(design.regression, column).is_zero())
+  Basis.of(design.regression, unpenalized)
 }
 
 // Columns that are all but copies can fit noise with huge coefficients, whose rounding would keep

@@ -7,9 +7,9 @@ import ./solution { Screening, Solution }
 
 pub spec fn skips_only_unused(design: Design, coefficients: [F64], screening: [Screening]) -> Bool {
   screening.size == coefficients.size
-    and screening.size == design.is_required.size
+    and screening.size == design.width()
     and every column in 0..screening.size {
-      if design.is_required[column] { screening[column] is :kept }
+      if design.is_required(column) { screening[column] is :kept }
     }
     and every column in 0..screening.size {
       if screening[column] is :skipped { coefficients[column] == 0.0 }
@@ -27,13 +27,13 @@ pub spec fn skips_copies(design: Design, coefficients: [F64], screening: [Screen
 // The sequential strong rule of Tibshirani et al. (2012). It supposes that a column's pull changes
 // no faster than the penalty does, which is usually true.
 pub fn screen(design: Design, previous: Solution, penalty: Penalty) -> List<Screening> {
-  require previous.coefficients.size == design.columns.size
+  require previous.coefficients.size == design.width()
 
   threshold = 2.0 * penalty.lasso - previous.penalty.lasso
-  List.filled_by(design.columns.size, column => {
+  List.filled_by(design.width(), column => {
     if design.is_left_out(column) { return Screening.skipped }
 
-    is_in_use = design.is_required[column] or previous.coefficients[column] != 0.0
+    is_in_use = design.is_required(column) or previous.coefficients[column] != 0.0
     if is_in_use or previous.pulls[column].abs() >= threshold { Screening.kept } else { :skipped }
   })
 }
@@ -59,7 +59,7 @@ pub fn recall(
   pulls: [F64],
   edit screening: [Screening],
 ) -> Bool {
-  require coefficients.size == design.columns.size
+  require coefficients.size == design.width()
   require pulls.size == coefficients.size and screening.size == coefficients.size
 
   claim every column in 0..screening.size {
@@ -71,7 +71,7 @@ pub fn recall(
   for column, coefficient in coefficients {
     if design.is_left_out(column) { continue }
 
-    penalty = search.penalty.on(design, column)
+    penalty = search.penalty.on(design.regression, column)
     if penalty.is_balanced(coefficient, pulls[column], search.tolerance) { continue }
 
     has_work = true

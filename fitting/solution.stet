@@ -1,7 +1,7 @@
 // A fit as the solver sees it, in standardized units.
 
 import math
-import ./descent { Search, moves_only, residuals_of }
+import ./descent { Search, moves_only }
 import ./design { Design }
 import ./logistic
 import ./newton
@@ -29,7 +29,7 @@ pub fn Solution.has_predictor(self, column: Int) -> Bool {
 
 // The strongest pull on a column that isn't left out as a copy.
 pub fn Solution.strongest_pull(self, design: Design) -> F64 {
-  require @pulls.size == design.columns.size
+  require @pulls.size == design.width()
 
   var strongest = 0.0
   for column, pull in @pulls {
@@ -41,8 +41,8 @@ pub fn Solution.strongest_pull(self, design: Design) -> F64 {
 
 // The model with no predictors, from which a path sets out.
 pub fn Solution.empty(design: Design) -> Solution {
-  zeros = List.filled(design.columns.size, 0.0)
-  mean = design.outcomes.mean
+  zeros = List.filled(design.width(), 0.0)
+  mean = design.outcome_scale.mean
   intercept = if design.is_yes_or_no { (mean / (1.0 - mean)).ln() } else { mean }
   Solution {
     penalty: Penalty { lasso: design.pull_limit(), ridge: 0.0 },
@@ -66,12 +66,12 @@ pub fn Solution.guess_between(
 
   claim design.allows(result.coefficients)
 
-  var coefficients = List.filled_by(design.columns.size, column => {
+  var coefficients = List.filled_by(design.width(), column => {
     (strong.coefficients[column] + weak.coefficients[column]) / 2.0
   })
 
-  var residuals = residuals_of(design, coefficients)
-  newton.jump(design, penalty, edit coefficients, edit residuals)
+  var residuals = design.regression.residuals(coefficients)
+  newton.jump(design.regression, penalty, edit coefficients, edit residuals)
   intercept = strong.intercept
   pulls = pulls_at(design, intercept, coefficients)
   Solution {
@@ -92,7 +92,7 @@ pub fn Solution.descend(
   columns: [Int],
   is_unpenalized: Bool = false,
 ) {
-  require @coefficients.size == design.columns.size
+  require @coefficients.size == design.width()
   proved require design.has_columns(columns)
 
   claim succeeds
@@ -111,22 +111,22 @@ pub fn Solution.descend(
       is_unpenalized,
     )
   } else {
-    search.descend(design, columns, edit @coefficients)
+    search.descend(design.regression, columns, edit @coefficients)
   }
 }
 
 pub fn pulls_at(design: Design, intercept: F64, coefficients: [F64]) -> List<F64> {
-  require coefficients.size == design.columns.size
+  require coefficients.size == design.width()
 
   residuals = residuals_at(design, intercept, coefficients)
-  design.columns.map(column => math.dot(column.values, residuals))
+  design.regression.columns.map(column => math.dot(column.values, residuals))
 }
 
 pub fn residuals_at(design: Design, intercept: F64, coefficients: [F64]) -> List<F64> {
-  require coefficients.size == design.columns.size
+  require coefficients.size == design.width()
 
   claim result.size == design.height()
 
-  if not design.is_yes_or_no { return residuals_of(design, coefficients) }
+  if not design.is_yes_or_no { return design.regression.residuals(coefficients) }
   logistic.residuals_at(design, logistic.log_odds_of(design, intercept, coefficients))
 }

@@ -3,21 +3,19 @@
 import math
 import ./missing { filled }
 import ./problem { in_range }
+import ./regression { Column }
 import ./vectors { Centered, centered }
 
 // Numbers whose standard deviation is at most this share of their size differ only by rounding, as
 // 0.1 + 0.2 and 0.3 do. Scaling that difference up would make a predictor out of nothing.
 const rounding_noise = 2.0 * F64.epsilon()
 
+// The mean and the standard deviation that numbers had in the caller's units.
+pub data Scale { mean: F64, spread: F64 }
+
 // Numbers that were centered on 0 and scaled to a vector of length 1, so that a dot product of two
-// is their correlation. `spread` is their standard deviation before that. Constant numbers become
-// zeros, with a spread of 1.
-pub data Standardized {
-  values: List<F64>,
-  mean: F64,
-  spread: F64,
-  squared_length: F64 = 1.0,  // Only `Design.weighted` makes it anything else.
-}
+// is their correlation. Constant numbers become zeros, with a spread of 1.
+pub data Standardized { values: List<F64>, scale: Scale }
 
 // A spread that underflows can't be divided by. The numbers then count as constant, unless they're
 // required, as the outcomes always are.
@@ -31,16 +29,20 @@ pub fn standardize(numbers: [F64], is_required: Bool = true) -> Standardized {
   spread = length / F64(values.size).sqrt()
   underflows = spread.ldexp(exponent) < F64.smallest_normal()
   if spread <= rounding_noise or (underflows and not is_required) {
-    return Standardized { values: List.filled(values.size, 0.0), mean, spread: 1.0 }
+    return Standardized {
+      values: List.filled(values.size, 0.0),
+      scale: Scale { mean, spread: 1.0 },
+    }
   }
 
   for edit value in values { value /= length }
-  Standardized { values, mean, spread: in_range(spread.ldexp(exponent)) }
+  Standardized { values, scale: Scale { mean, spread: in_range(spread.ldexp(exponent)) } }
 }
 
 // The column was standardized from its known values as they are, with its mean for the others.
 pub spec fn is_column_of(
-  standardized: Standardized,
+  standardized: Column,
+  scale: Scale,
   rows: [List<F64>],
   column: Int,
   means: [F64],
@@ -59,31 +61,40 @@ pub spec fn is_column_of(
           }
       }
       and standardize(values, is_required) returns expected
-      and identical(standardized, expected)
+      and identical(standardized.values, expected.values)
+      and identical(scale, expected.scale)
+      and standardized.squared_length == 1.0
   }
 }
 
+// Returns the columns, and a scale for each.
 pub fn standardized_columns(
   rows: [List<F64>],
   width: Size,
   means: [F64],
   required: [Int],
-) -> List<Standardized> {
+) -> (List<Column>, List<Scale>) {
   proved require every row in rows { row.size == width }
 
   claim succeeds or fails :out_of_range
   claim if succeeds {
-    result.size == width and every column, standardized in result {
+    result.0.size == width and result.1.size == width and every column, standardized in result.0 {
       standardized.values.size == rows.size
-        and is_column_of(standardized, rows, column, means, required.has(column))
+        and standardized.is_required == required.has(column)
+        and is_column_of(standardized, result.1[column], rows, column, means, required.has(column))
     }
   }
 
-  var columns = List<Standardized>()
+  var columns = List<Column>(), scales = List<Scale>()
   for column in 0..width {
-    values = rows.map(row => filled(row[column], column, means))
-    columns.push(standardize(values, is_required: required.has(column)))
+    is_required = required.has(column)
+    Standardized { values, scale } =
+      standardize(rows.map(row => filled(row[column], column, means)), is_required)
+
+    // A constant column gets this length too, so that it's safe to divide by.
+    columns.push(Column { values, squared_length: 1.0, is_required })
+    scales.push(scale)
   }
 
-  columns
+  (columns, scales)
 }
