@@ -51,20 +51,20 @@ pub fn find_copies(regression: Regression, scales: [Scale]) -> List<F64?> {
   claim result.size == regression.width()
   claim every column, drift in result { drift is none or is_redundant(regression, scales, column) }
 
-  marks = marks_of(regression, scales)
-  sorted = marks.sorted_by(mark => mark.extent)
-  coarsest = largest_magnitude(marks.map(mark => mark.rounding))
+  projections = projections_of(regression, scales)
+  sorted = projections.sorted_by(projection => projection.extent)
+  coarsest = largest_magnitude(projections.map(projection => projection.rounding))
 
   var drifts = List<F64?>.filled(regression.width(), none)
-  for column, mark in marks {
-    reach = mark.rounding + coarsest
-    for other in sorted[sorted.partition_point(lower => lower.extent < mark.extent - reach)..] {
-      if other.extent > mark.extent + reach { break }
-      if (other.extent - mark.extent).abs() > mark.rounding + other.rounding { continue }
+  for column, own in projections {
+    reach = own.rounding + coarsest
+    for other in sorted[sorted.partition_point(lower => lower.extent < own.extent - reach)..] {
+      if other.extent > own.extent + reach { break }
+      if (other.extent - own.extent).abs() > own.rounding + other.rounding { continue }
       if not gives_way(regression.columns, column, other.column) { continue }
 
       if are_copies(regression, scales, column, other.column) {
-        drifts[column] = mark.rounding + other.rounding + (drifts[other.column] else 0.0)
+        drifts[column] = own.rounding + other.rounding + (drifts[other.column] else 0.0)
         break
       }
     }
@@ -75,16 +75,17 @@ pub fn find_copies(regression: Regression, scales: [Scale]) -> List<F64?> {
 
 // A column's extent in an arbitrary direction. Two extents are no further apart than their columns
 // are, whatever their signs, so only columns with near extents have to be compared.
-data Mark { column: Int, extent: F64, rounding: F64 }
+data Projection { column: Int, extent: F64, rounding: F64 }
 
-fn marks_of(regression: Regression, scales: [Scale]) -> List<Mark> {
+fn projections_of(regression: Regression, scales: [Scale]) -> List<Projection> {
   require scales.size == regression.width()
 
-  claim result.size == scales.size and every mark in result { 0 <= mark.column < scales.size }
+  claim result.size == scales.size
+    and every projection in result { 0 <= projection.column < scales.size }
 
   height = regression.height()
   direction = List.filled_by(height, row => F64(row).powi(2).sin() / F64(height).sqrt())
-  List.filled_by(scales.size, column => Mark {
+  List.filled_by(scales.size, column => Projection {
     column,
     extent: math.dot(regression.columns[column].values, direction).abs(),
     rounding: rounding(scales[column], height),

@@ -1,7 +1,7 @@
 // Coordinate descent for one penalty, on a chosen set of columns, in standardized units.
 
 import math
-import ./newton
+import ./jump
 import ./penalty { Penalty }
 import ./problem { Problem }
 import ./regression { Regression }
@@ -23,7 +23,7 @@ pub fn Search.descend(
   claim succeeds or fails :not_converged
   claim moves_only(candidates, old coefficients, coefficients)
 
-  var residuals = regression.residuals(coefficients), sweeps_since_jump = 0
+  var residuals = regression.linear_residuals(coefficients), sweeps_since_jump = 0
   while @sweeps_left > 0 {
     @sweeps_left -= 1
     if not @sweep(regression, candidates, edit coefficients, edit residuals) { return }
@@ -31,8 +31,8 @@ pub fn Search.descend(
     // Waiting until the sweeps have cost as much as a jump keeps either from wasting much time.
     sweeps_since_jump += 1
     active_count = candidates.count(column => coefficients[column] != 0.0)
-    if sweeps_since_jump >= newton.cost_in_sweeps(regression, active_count, candidates.size) {
-      newton.jump(regression, @penalty, edit coefficients, edit residuals)
+    if sweeps_since_jump >= jump.cost_in_sweeps(regression, active_count, candidates.size) {
+      jump.to_minimum(regression, @penalty, edit coefficients, edit residuals)
       sweeps_since_jump = 0
       @has_jumped = true
     }

@@ -53,7 +53,7 @@ test "weighting a row is the same as repeating it, however small the weights are
 
   (design, unit) = (Design.new(rows, outcomes, Options {}), each(1.0, 1e-20))
   (start, weights) = ([0.3, -2.0], counts.map(count => unit * F64(count)))
-  residuals = design.regression.residuals(start)
+  residuals = design.regression.linear_residuals(start)
   pulls = List.filled_by(5, row => weights[row] * residuals[row])
   var search = Search { penalty: free, tolerance: 1e-12 * unit, sweeps_left: 10 }
   var found = copy start

@@ -73,7 +73,7 @@ pub fn Basis.refit(self, regression: Regression, edit coefficients: [F64]) -> F6
 
   claim moves_only(@chosen, old coefficients, coefficients)
 
-  amounts = @amounts_in(regression.residuals(coefficients))
+  amounts = @amounts_in(regression.linear_residuals(coefficients))
   for index, direction in @directions {
     for at, column in @chosen {
       coefficients[column] += amounts[index] * direction.recipe[at]

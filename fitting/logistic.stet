@@ -88,7 +88,7 @@ fn worst_miss(
   require coefficients.size == design.width() and log_odds.size == design.height()
   proved require design.has_columns(candidates)
 
-  residuals = residuals_at(design, log_odds)
+  residuals = probability_residuals(design, log_odds)
   var worst: F64? = none
   if not (intercept_miss(residuals) <= search.tolerance) { worst = intercept_miss(residuals) }
   for column in candidates {
@@ -123,7 +123,7 @@ fn newton_step(
   claim if succeeds { result.coefficients.size == coefficients.size }
   claim search.sweeps_left <= old search.sweeps_left
 
-  residuals = residuals_at(design, log_odds)
+  residuals = probability_residuals(design, log_odds)
   weights = residuals.map(residual => {
     wrong = residual.abs() * outcome_length(design)
     max(wrong * (1.0 - wrong), least_weight * imbalance)
@@ -208,7 +208,7 @@ pub fn log_odds_of(design: Design, intercept: F64, coefficients: [F64]) -> List<
 }
 
 // Each outcome minus its probability, in standardized units.
-pub fn residuals_at(design: Design, log_odds: [F64]) -> List<F64> {
+pub fn probability_residuals(design: Design, log_odds: [F64]) -> List<F64> {
   require log_odds.size == design.height()
 
   claim result.size == design.height()

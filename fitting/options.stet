@@ -20,7 +20,8 @@ pub data Options {
   // yes-or-no outcomes, that goes for the intercept too.
   tolerance: F64 = 1e-9,
 
-  // How many passes of coordinate descent one fit may take, in all.
+  // How many passes of coordinate descent the search for one fit may take. A polish, which a few
+  // fits need after that, has passes of its own.
   max_sweeps: Int = 100_000,
 
   // Each outcome is 1 for yes or 0 for no, and the fits are logistic.

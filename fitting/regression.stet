@@ -25,7 +25,7 @@ pub spec fn Regression.has_columns(self, columns: [Int]) -> Bool {
 }
 
 // What these coefficients leave of the outcomes.
-pub fn Regression.residuals(self, coefficients: [F64]) -> List<F64> {
+pub fn Regression.linear_residuals(self, coefficients: [F64]) -> List<F64> {
   require coefficients.size == @width()
 
   claim result.size == @height()

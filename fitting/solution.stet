@@ -3,8 +3,8 @@
 import math
 import ./descent { Search, moves_only }
 import ./design { Design }
+import ./jump
 import ./logistic
-import ./newton
 import ./penalty { Penalty }
 
 // What the screen did with a column, for one fit.
@@ -70,8 +70,8 @@ pub fn Solution.guess_between(
     (strong.coefficients[column] + weak.coefficients[column]) / 2.0
   })
 
-  var residuals = design.regression.residuals(coefficients)
-  newton.jump(design.regression, penalty, edit coefficients, edit residuals)
+  var residuals = design.regression.linear_residuals(coefficients)
+  jump.to_minimum(design.regression, penalty, edit coefficients, edit residuals)
   intercept = strong.intercept
   pulls = pulls_at(design, intercept, coefficients)
   Solution {
@@ -115,6 +115,7 @@ pub fn Solution.descend(
   }
 }
 
+// A column's pull is its dot product with the residuals.
 pub fn pulls_at(design: Design, intercept: F64, coefficients: [F64]) -> List<F64> {
   require coefficients.size == design.width()
 
@@ -122,11 +123,12 @@ pub fn pulls_at(design: Design, intercept: F64, coefficients: [F64]) -> List<F64
   design.regression.columns.map(column => math.dot(column.values, residuals))
 }
 
+// The residuals for either kind of outcome.
 pub fn residuals_at(design: Design, intercept: F64, coefficients: [F64]) -> List<F64> {
   require coefficients.size == design.width()
 
   claim result.size == design.height()
 
-  if not design.is_yes_or_no { return design.regression.residuals(coefficients) }
-  logistic.residuals_at(design, logistic.log_odds_of(design, intercept, coefficients))
+  if not design.is_yes_or_no { return design.regression.linear_residuals(coefficients) }
+  logistic.probability_residuals(design, logistic.log_odds_of(design, intercept, coefficients))
 }

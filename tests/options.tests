@@ -29,13 +29,13 @@ test "the fit of the required predictors, from which a path starts, has them too
   expect trace_path(rows[1..], outcomes[1..], Options { ..options, tolerance: 0.4 }) succeeds
 }
 
-test "a predictor is found when a required one explains all but a trace of the outcome" {
-  trace_size = each(1e-3, 1e-6, 1e-8)
-  faint = rows.map(row => row[0] + trace_size * row[1])
+test "a predictor is found when a required one explains all but a sliver of the outcome" {
+  sliver = each(1e-3, 1e-6, 1e-8)
+  faint = rows.map(row => row[0] + sliver * row[1])
   path = trace_path(rows, faint, Options { required: [0], steps: 3, last_ratio: 0.25 })
   expect path.fits.map(fit => fit.predictors()) == [[0], [0, 1], [0, 1]]
-  expect (path.fits[0].penalty / trace_size).is_near(1.0, 1e-6)
-  expect (path.fits[2].coefficients[1] / trace_size).is_near(0.75, 1e-6)
+  expect (path.fits[0].penalty / sliver).is_near(1.0, 1e-6)
+  expect (path.fits[2].coefficients[1] / sliver).is_near(0.75, 1e-6)
 }
 
 test "the caller's tolerance decides how faint a predictor is too faint" {

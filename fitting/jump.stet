@@ -1,5 +1,6 @@
-// A shortcut for when coordinate descent crawls, as it does on highly correlated columns. While no
-// coefficient changes its sign the objective is quadratic, so one linear solve finds its minimum.
+// A jump is a shortcut for when coordinate descent crawls, as it does on highly correlated columns.
+// While no coefficient changes its sign the objective is quadratic, so one linear solve finds its
+// minimum.
 
 import math
 import ./curvature { Curvature }
@@ -9,7 +10,7 @@ import ./vectors { nonzero_positions, subtract_multiple }
 
 // Moves the coefficients that aren't zero to their joint minimum. One that reaches zero on the way
 // stays there, and the rest go on without it.
-pub fn jump(
+pub fn to_minimum(
   regression: Regression,
   penalty: Penalty,
   edit coefficients: [F64],
