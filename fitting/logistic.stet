@@ -3,10 +3,10 @@
 // numeric fit, so penalties, pulls and tolerances mean the same for both.
 
 import math
-import ./bulk
+import ./bulk { Miss }
 import ./descent { Search, moves_only }
 import ./design { Design }
-import ./penalty { Miss, Penalty }
+import ./penalty { Penalty }
 import ./problem { Problem }
 import ./vectors { subtract_multiple }
 import ./weighted { Weighted }
@@ -101,7 +101,7 @@ fn worst_miss(
   if worst is some(size) { return Miss { size, allowed: search.tolerance } }
 
   // With far values, that isn't enough.
-  bulk.first_miss(search, design, candidates, residuals, coefficients)
+  bulk.first_miss(search, design.regression, candidates, residuals, coefficients)
 }
 
 // A change to the intercept and to each coefficient.

@@ -34,9 +34,6 @@ pub fn Penalty.miss(self, coefficient: F64, pull: F64) -> F64 {
   if coefficient == 0.0 { pull.abs() - @lasso } else { (pull - @slope(coefficient)).abs() }
 }
 
-// An imbalance, and how small it has to get.
-pub data Miss { size: F64, allowed: F64 }
-
 // The best value for one coefficient while the others stay as they are.
 pub fn Penalty.best_coefficient(self, coefficient: F64, pull: F64, squared_length: F64) -> F64 {
   unpenalized = squared_length * coefficient + pull
