@@ -8,6 +8,7 @@ must not panic
 
 import ./fitting/entries
 import ./fitting/fit
+import ./fitting/folds { are_good_folds, check_yes_or_no_input, leave_yes_and_no }
 import ./fitting/input
 import ./fitting/options as settings
 import ./fitting/path
@@ -67,8 +68,8 @@ pub fn cross_validate(
 
   // Bad input is refused, and good input can only be too hard for the arithmetic, or separated.
   spec is_good = input.is_good_input(rows, outcomes, options)
-    and validation.are_good_folds(folds, rows.size)
-    and if options.yes_or_no { validation.leave_yes_and_no(folds, outcomes) }
+    and are_good_folds(folds, rows.size)
+    and if options.yes_or_no { leave_yes_and_no(folds, outcomes) }
   claim if succeeds { is_good }
   claim if options.yes_or_no and fails :separated | :separated_in_fold(_) { is_good }
   claim if is_good {
@@ -107,9 +108,7 @@ pub fn cross_validate(
     identical(result.model().penalty, result.scores[result.recommended].penalty)
   }
 
-  if options.yes_or_no {
-    validation.check_yes_or_no_input(rows, outcomes, folds, options)
-  }
+  if options.yes_or_no { check_yes_or_no_input(rows, outcomes, folds, options) }
 
   whole = trace_path(rows, outcomes, options)
   scores = validation.score_penalties(rows, outcomes, folds, whole.penalties(), options)

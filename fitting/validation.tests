@@ -1,3 +1,5 @@
+import ./problem { Mismatch }
+
 const rows: List<List<F64>> = [[1.0], [2.0], [4.0], [3.0]]
 const outcomes = [0.0, 2.0, 4.0, 10.0]
 
