@@ -13,6 +13,7 @@ import ./fitting/input
 import ./fitting/options as settings
 import ./fitting/path
 import ./fitting/problem
+import ./fitting/score
 import ./fitting/selection
 import ./fitting/solution
 import ./fitting/solver
@@ -24,7 +25,7 @@ pub type Fit = fit.Fit
 pub type Entry = entries.Entry
 pub type Screening = solution.Screening
 pub type Selection = selection.Selection
-pub type Score = validation.Score
+pub type Score = score.Score
 
 pub type Problem = problem.Problem
 pub type BadOption = problem.BadOption

@@ -2,7 +2,7 @@
 
 import ./fit { Fit }
 import ./path { FitPath }
-import ./validation { Score }
+import ./score { Score }
 
 pub data Selection {
   path: FitPath,  // Fitted on all the rows.

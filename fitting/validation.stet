@@ -6,7 +6,8 @@ import ./folds { are_good_folds, fold_labels, leave_yes_and_no, leaves }
 import ./input { is_good_input }
 import ./options { Options, are_falling }
 import ./path { trace_fits }
-import ./problem { Problem, in_range, positive_in_range }
+import ./problem { Problem, in_range }
+import ./score { FoldResult, Score, pool, pool_mistakes }
 
 // For scoring, what happened is never less likely than this, so that one row can't outweigh the
 // rest.
@@ -14,13 +15,6 @@ const least_probability = 0.00001
 
 // A probability that's this near a half is no call, and counts as half a mistake.
 const toss_up = 0.000001
-
-pub data Score {
-  penalty: F64,
-  error: F64,  // The mean error over all the rows, each predicted without its fold.
-  standard_error: F64,
-  fold_errors: List<F64>,  // Each fold's mean error, from the lowest label to the highest.
-} where 0.0 <= error <= F64.max_value() and 0.0 <= standard_error <= F64.max_value()
 
 // Some of the table's rows.
 data Subset { rows: List<List<F64>> = [], outcomes: List<F64> = [] }
@@ -30,9 +24,6 @@ fn Subset.add(edit self, take row: List<F64>, outcome: F64) {
   @rows.push(row)
   @outcomes.push(outcome)
 }
-
-// `share` is the fold's share of the rows, and `errors` has an item for each penalty.
-data FoldResult { share: F64, errors: List<F64> }
 
 // What a cross-validation is given, gathered for its claims.
 pub spec data Inputs {
@@ -125,8 +116,15 @@ pub fn score_penalties(
   }
 
   var scores = List<Score>()
-  called_rows: Size? = if options.score_by_mistakes { rows.size } else { none }
-  for step, penalty in penalties { scores.push(pool(results, step, penalty, called_rows)) }
+  for step, penalty in penalties {
+    scores.push(
+      if options.score_by_mistakes {
+        pool_mistakes(results, step, penalty, rows.size)
+      } else {
+        pool(results, step, penalty)
+      }
+    )
+  }
 
   scores
 }
@@ -233,46 +231,4 @@ fn mean_squared_error(fit: Fit, subset: Subset) -> F64 {
   // An error that only underflowed to zero would make every penalty look perfect.
   if misses.all(miss => miss == 0.0) { return 0.0 }
   in_range(math.dot(misses, misses) / F64(misses.size))
-}
-
-// If the errors are mistakes, `called_rows` is the number of rows. Those errors often tie, with
-// each other or with the limit of one standard error, and rounding mustn't break the tie.
-fn pool(results: [FoldResult], step: Int, penalty: F64, called_rows: Size? = none) -> Score {
-  proved require every fold in results { 0 <= step < fold.errors.size }
-
-  claim succeeds or fails :out_of_range
-  claim if succeeds { identical(result.penalty, penalty) }
-  claim if succeeds {
-    identical(result.fold_errors, results.map(fold => fold.errors[step]))
-  }
-
-  var error = results.sum(fold => fold.share * fold.errors[step])
-  if called_rows is some(count) {
-    halves = 2.0 * F64(count)
-    error = (error * halves).round() / halves
-  }
-
-  // The errors are squares already, and hypot doesn't overflow as squaring them again could.
-  var deviation = 0.0
-  for fold in results {
-    deviation = deviation.hypot(fold.share.sqrt() * (fold.errors[step] - error))
-  }
-
-  var standard_error = deviation / F64(results.size - 1).sqrt()
-  if called_rows is not none and standard_error > 0.0 {
-    // This rounds it up, by as much as the sums above could have rounded it down.
-    standard_error += (F64(results.size) + 4.0) * F64.epsilon() * (error + standard_error)
-  }
-
-  Score {
-    penalty,
-    error: checked_error(error),
-    standard_error: checked_error(standard_error),
-    fold_errors: results.map(fold => fold.errors[step]),
-  }
-}
-
-// Pooling can overflow or underflow, even though each fold's error is in range.
-fn checked_error(error: F64) -> F64 {
-  if error == 0.0 { 0.0 } else { positive_in_range(error) }
 }

@@ -36,11 +36,6 @@ test "a row that's predicted exactly doesn't hide the misses in its fold" {
   expect score_of_mean([0, 1, 0, 1]).fold_errors == [20.0, 32.0]
 }
 
-test "a standard error that underflows is a failure" {
-  results = [1e-307, 1.1e-307].map(error => FoldResult { share: 0.5, errors: [error] })
-  expect pool(results, 0, 1.0) fails :out_of_range
-}
-
 test "a call is a mistake if it's wrong, and half of one if it's a toss-up" {
   is_yes = each(false, true)
   expect mistake(each(0.4999991, 0.5, 0.5000009), is_yes) == 0.5
