@@ -94,6 +94,7 @@ pub fn entry_order(
         and entry.step < step
     }
 
+    // So far the steps are in order, each column is listed once, and each step is ranked.
     invariant every at in 1..entries.size { entries[at - 1].step <= entries[at].step }
     invariant every column, first in first_steps {
       entries.count(entry => entry.column == column) == if first < step { 1 } else { 0 }
